@@ -1,0 +1,16 @@
+# Notes
+
+## Open questions
+- SPEC.md breaks ties "by sherd numbers" and doesn't say which way. Here the lower numbers win: joins
+  with equal scores are ranked by their lower sherd, and then by their higher one.
+- SPEC.md doesn't say how good a join has to be to count as "convincing". Here any candidate can be
+  taken, even with a score of 0, as in the greedy method. A caller leaves out the joins it distrusts.
+
+## Rules that must always hold
+1. I get exactly the pairs that I'd get by sorting all the joins and taking the best one still
+   available, again and again.
+2. I get the same pairs on any number of threads, and in whatever order proposals arrive.
+3. If my sherd is paired with yours, yours is paired with mine, and neither is in a second pair.
+4. All joins have one ranking. The two sherds of a join never disagree about where it stands.
+5. A join that makes no sense is refused and pointed out to me. It's never skipped in silence.
+6. Ten million sherds with a few candidates each are matched in seconds, however the scores fall.

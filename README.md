@@ -1,0 +1,3 @@
+# sherds
+
+Pairs pottery sherds by how well their broken edges agree. SPEC.md describes it.

@@ -1,0 +1,3 @@
+// Pairs pottery sherds by how well their broken edges agree.
+
+pub module
