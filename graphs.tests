@@ -1,0 +1,20 @@
+// Collections for the tests to match.
+import random
+import ./ranking { Join }
+
+pub fn join(a: Int, b: Int, score: Int) -> Join { Join { a: u32(a), b: u32(b), score: u32(score) } }
+
+pub data Graph { sherd_count: Int, joins: List<Join> }
+
+// Returns up to `most_sherds` sherds with random joins. Ties and repeated joins are common.
+pub fn random_graph(edit rng: random.Rng, most_sherds: Int) -> Graph {
+  sherd_count = rng.between(2, most_sherds)
+  score_count = [1, 2, 10, 1 << 32][rng.below(4)]
+  var joins = List<Join>()
+  for _ in 0..rng.below(6 * sherd_count) {
+    a = rng.below(sherd_count)
+    joins.push(join(a, (a + rng.between(1, sherd_count - 1)) % sherd_count, rng.below(score_count)))
+  }
+
+  Graph { sherd_count, joins }
+}

@@ -1,0 +1,58 @@
+// The matcher's answer.
+import ./ranking { Bid, Join, Sherd, no_bid, other_of, score_of }
+
+// Says which sherd is paired with which.
+pub type Matching { offers: List<Bid> }
+  where every sherd in 0..offers.size { is_mutual(offers, sherd) }
+
+Matching is Equal
+
+// Whether a sherd is single, or has a partner that names it in return, with the same score.
+fn is_mutual(offers: [Bid], sherd: Int) -> Bool {
+  offer = offers.get(sherd) else return false
+  if offer == no_bid { return true }
+  returned = offers.get(other_of(offer)) else return false
+  other_of(offer) != sherd
+    and returned != no_bid
+    and other_of(returned) == sherd
+    and score_of(returned) == score_of(offer)
+}
+
+// Panics unless the offers are mutual, which only a bug in the matcher could cause.
+pub fn from_offers(take offers: List<Bid>) -> Matching { Matching { offers } }
+
+pub fn Matching.sherd_count(self) -> Size { @offers.size }
+
+// Returns the sherd that this one is paired with, or none if it was left single.
+pub fn Matching.partner(self, sherd: Int) -> Sherd? {
+  require 0 <= sherd < @sherd_count()
+
+  claim if result is some(other) { other != sherd and other < @sherd_count() }
+
+  if @offers[sherd] == no_bid { none } else { other_of(@offers[sherd]) }
+}
+
+// Returns each pair once, with its lower sherd as `a`, in the order of `a`.
+pub fn Matching.pairs(self) -> List<Join> {
+  var pairs = List<Join>()
+  for sherd, offer in @offers {
+    if offer != no_bid and sherd < other_of(offer) {
+      pairs.push(Join { a: u32(sherd), b: other_of(offer), score: score_of(offer) })
+    }
+  }
+
+  pairs
+}
+
+pub proof fn partners_are_mutual(matching: Matching, sherd: Int, other: Sherd) {
+  require 0 <= sherd < matching.sherd_count(), matching.partner(sherd) == other
+
+  claim matching.partner(other) is some(back) and back == sherd
+}
+
+pub proof fn no_sherd_has_two_partners(matching: Matching, x: Int, y: Int, other: Sherd) {
+  require 0 <= x < matching.sherd_count(), 0 <= y < matching.sherd_count()
+  require matching.partner(x) == other, matching.partner(y) == other
+
+  claim x == y
+}

@@ -1,0 +1,66 @@
+import random
+import ./graphs { join, random_graph }
+import ./reference/greedy
+
+test "a displaced suitor settles for its next choice" {
+  found = pair_up(5, [join(0, 1, 70), join(2, 1, 90), join(3, 0, 10)])
+  expect found.pairs() == [join(0, 3, 10), join(1, 2, 90)]
+  expect found.partner(3) == 0 and found.partner(4) is none and found.sherd_count() == 5
+}
+
+test "there may be no sherds, or no joins" {
+  expect pair_up(0, []).pairs().is_empty()
+  expect pair_up(1, []).partner(0) is none
+}
+
+test "the lowest and highest scores count like any other" {
+  joins = [join(0, 1, 0), join(2, 3, 0xffff_ffff)]
+  expect pair_up(4, joins).pairs() == joins
+}
+
+test "of several joins between two sherds, the best counts" {
+  joins = [join(0, 1, 3), join(1, 0, 8), join(0, 1, 8), join(1, 2, 5)]
+  expect pair_up(3, joins).pairs() == [join(0, 1, 8)]
+}
+
+test "the first bad join is pointed out" {
+  expect pair_up(2, [join(0, 1, 1), join(0, 2, 1), join(1, 1, 1)]) fails :unknown_sherd(1)
+  expect pair_up(2, [join(1, 1, 1), join(2, 0, 1)]) fails :joined_to_itself(0)
+  expect pair_up(2, [join(0xffff_ffff, 0, 1)]) fails :unknown_sherd(0)
+  expect "{BadJoin.unknown_sherd(1)}" == "join 1 names a sherd that isn't in the collection"
+  expect "{BadJoin.joined_to_itself(0)}" == "join 0 joins a sherd to itself"
+}
+
+// Each of the six possible joins is missing, or has one of three scores.
+test "every graph of four sherds gets the greedy method's pairs" {
+  for code in 0..1 << 12 {
+    var joins = List<Join>()
+    for i, (a, b) in [(0, 1), (2, 0), (0, 3), (2, 1), (1, 3), (3, 2)] {
+      score = (code >> (2 * i)) & 3
+      if score < 3 { joins.push(join(a, b, score)) }
+    }
+
+    expect pair_up(4, joins).pairs() == greedy.pairs(joins)
+  }
+}
+
+test "a random graph gets the greedy method's pairs" (seed: Int) {
+  var rng = random.new(seed)
+  graph = random_graph(edit rng, 60)
+  expect pair_up(graph.sherd_count, graph.joins).pairs() == greedy.pairs(graph.joins)
+}
+
+test "no sherd is in two pairs, and no two singles could have been joined" (seed: Int) {
+  var rng = random.new(seed)
+  graph = random_graph(edit rng, 60)
+  found = pair_up(graph.sherd_count, graph.joins)
+
+  var paired = Set<Sherd>()
+  for pair in found.pairs() {
+    expect not paired.has(pair.a) and not paired.has(pair.b)
+    expect found.partner(pair.a) == pair.b and found.partner(pair.b) == pair.a
+    paired.extend([pair.a, pair.b])
+  }
+
+  expect graph.joins.all(each => paired.has(each.a) or paired.has(each.b))
+}
