@@ -12,6 +12,8 @@ pub data Join { a: Sherd, b: Sherd, score: Score }
 // No collection is large enough to have a sherd with this number.
 pub const nobody: Sherd = 0xffff_ffff
 
+pub type SherdCount = Int where 0 <= it <= nobody
+
 // A join as one of its sherds sees it: the score in the high half, and the other sherd's number,
 // inverted, in the low half. One comparison of two bids then ranks their joins, ties included.
 pub type Bid = u64

@@ -22,8 +22,8 @@ pub type Join = ranking.Join
 // Says which sherd is paired with which, by `partner(sherd)` and `pairs()`.
 pub type Matching = matching.Matching
 
-// A sherd's number has 32 bits, and the highest number is kept to mean "nobody".
-pub type SherdCount = Int where 0 <= it <= 0xffff_ffff
+// From 0 to 2^32 - 1.
+pub type SherdCount = ranking.SherdCount
 
 // Each case has the position of the first bad join in the caller's list.
 pub type BadJoin = unknown_sherd(Int) | joined_to_itself(Int)
