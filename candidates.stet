@@ -1,15 +1,45 @@
-// Each sherd's candidates, best first, in flat arrays.
+// Each sherd's candidates, best first, in flat arrays that belong to its share.
+import parallel
 import ./ranking { Bid, Join, bid, no_bid }
+import ./shares { Layout, Outbox }
 
-// `bids` has a row for each sherd, which ends with `no_bid`. `next[sherd]` is the position there of
-// the best candidate that the sherd hasn't tried yet.
+// One share's candidates. `bids` has a row for each of its sherds, which ends with `no_bid`.
+// `next[index]` is the position there of the best candidate that a sherd hasn't tried yet.
 pub type Candidates { bids: List<Bid>, next: List<Int> }
 
-pub fn Candidates.new(sherd_count: Size, joins: [Join]) -> Candidates {
-  var next = List.filled(sherd_count, 0)
-  for join in joins {
-    next[join.a] += 1
-    next[join.b] += 1
+// Returns each share's candidates. The joins are first dealt out to the shares at both their ends,
+// so that no thread has to write to another's rows.
+pub fn by_share(layout: Layout, joins: [Join]) -> List<Candidates> {
+  dealer_count = layout.share_count()
+  dealt = parallel.filled_by(dealer_count, dealer => {
+    deal(
+      layout,
+      joins[joins.size * dealer / dealer_count..joins.size * (dealer + 1) / dealer_count],
+    )
+  })
+
+  parallel.filled_by(layout.share_count(), share => Candidates.new(layout, share, dealt))
+}
+
+// Sends each join to both of its sherds. In each copy, `a` is the sherd that it was sent to.
+fn deal(layout: Layout, joins: [Join]) -> Outbox<Join> {
+  var outbox = Outbox<Join>.new(layout)
+  outbox.fill(
+    layout,
+    2 * joins.size,
+    i => if i % 2 == 0 { joins[i / 2] } else { turned_around(joins[i / 2]) },
+    join => join.a,
+  )
+
+  outbox
+}
+
+inline fn turned_around(join: Join) -> Join { Join { a: join.b, b: join.a, score: join.score } }
+
+fn Candidates.new(layout: Layout, share: Int, dealt: [Outbox<Join>]) -> Candidates {
+  var next = List.filled(layout.size_of(share), 0)
+  for outbox in dealt {
+    for join in outbox.batch_for(share) { next[layout.index_of(join.a)] += 1 }
   }
 
   // Each position starts at the end of its row, and moves back as the row is filled.
@@ -20,25 +50,26 @@ pub fn Candidates.new(sherd_count: Size, joins: [Join]) -> Candidates {
   }
 
   var bids = List.filled(size, no_bid)
-  for join in joins {
-    next[join.a] -= 1
-    bids[next[join.a]] = bid(join.score, join.b)
-    next[join.b] -= 1
-    bids[next[join.b]] = bid(join.score, join.a)
+  for outbox in dealt {
+    for join in outbox.batch_for(share) {
+      edit position = next[layout.index_of(join.a)]
+      position -= 1
+      bids[position] = bid(join.score, join.b)
+    }
   }
 
-  for sherd, start in next {
-    end = if sherd + 1 < sherd_count { next[sherd + 1] } else { size }
+  for index, start in next {
+    end = if index + 1 < next.size { next[index + 1] } else { size }
     bids[start..end - 1].sort_with((x, y) => x > y)
   }
 
   Candidates { bids, next }
 }
 
-// Returns the sherd's best untried candidate, which then counts as tried.
-pub inline fn Candidates.take_best(edit self, sherd: Int) -> Bid? {
-  best = @bids[@next[sherd]]
+// Returns the best untried candidate of the share's sherd at `index`, which then counts as tried.
+pub inline fn Candidates.take_best(edit self, index: Int) -> Bid? {
+  best = @bids[@next[index]]
   if best == no_bid { return none }
-  @next[sherd] += 1
+  @next[index] += 1
   best
 }

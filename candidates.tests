@@ -1,6 +1,6 @@
-fn Candidates.take_all(edit self, sherd: Int) -> List<Bid> {
+fn Candidates.take_all(edit self, index: Int) -> List<Bid> {
   var row = List<Bid>()
-  while @take_best(sherd) is some(best) { row.push(best) }
+  while @take_best(index) is some(best) { row.push(best) }
   row
 }
 
@@ -11,10 +11,10 @@ test "a join is a candidate of both its sherds, and the best comes first" {
     Join { a: 3, b: 2, score: 9 },
   ]
 
-  var candidates = Candidates.new(4, joins)
-  expect candidates.take_all(0) == [bid(5, 2), bid(5, 3)]
-  expect candidates.take_all(1).is_empty()
-  expect candidates.take_all(2) == [bid(9, 3), bid(5, 0)]
-  expect candidates.take_all(3) == [bid(9, 2), bid(5, 0)]
-  expect candidates.take_best(0) is none
+  var shares = by_share(Layout { sherd_count: 4, share_bits: 1 }, joins)
+  expect shares[0].take_all(0) == [bid(5, 2), bid(5, 3)]
+  expect shares[0].take_all(1).is_empty()
+  expect shares[1].take_all(0) == [bid(9, 3), bid(5, 0)]
+  expect shares[1].take_all(1) == [bid(9, 2), bid(5, 0)]
+  expect shares[0].take_best(0) is none
 }

@@ -8,6 +8,7 @@ pub module
 
 import ./matching
 import ./ranking
+import ./shares { Layout }
 import ./suitor
 
 // Sherds are numbered from 0.
@@ -43,7 +44,7 @@ BadJoin is Shown {
 // sherds can have several between them.
 pub fn pair_up(sherd_count: SherdCount, joins: [Join]) -> Matching fails BadJoin {
   check_joins(sherd_count, joins)
-  matching.from_offers(suitor.final_offers(sherd_count, joins))
+  matching.from_offers(suitor.final_offers(Layout.new(sherd_count), joins))
 }
 
 fn check_joins(sherd_count: SherdCount, joins: [Join]) fails BadJoin {

@@ -6,19 +6,20 @@
 // offers are mutual, and they're the greedy method's pairs.
 import ./candidates { Candidates }
 import ./ranking { Bid, Join, Sherd, bid, no_bid, nobody, other_of, score_of }
+import ./shares { Layout }
 
 // Returns the offer that each sherd ends up with.
-pub fn final_offers(sherd_count: Size, joins: [Join]) -> List<Bid> {
-  var candidates = Candidates.new(sherd_count, joins), offers = List.filled(sherd_count, no_bid)
-  for sherd in 0..sherd_count { follow_chain(u32(sherd), edit candidates, edit offers) }
+pub fn final_offers(layout: Layout, joins: [Join]) -> List<Bid> {
+  var rows = candidates.by_share(layout, joins), offers = List.filled(layout.sherd_count, no_bid)
+  for sherd in 0..layout.sherd_count { follow_chain(layout, u32(sherd), edit rows, edit offers) }
   offers
 }
 
 // Has a sherd propose, then the one that it displaces, and so on until nobody is displaced.
-fn follow_chain(first: Sherd, edit candidates: Candidates, edit offers: [Bid]) {
+fn follow_chain(layout: Layout, first: Sherd, edit rows: [Candidates], edit offers: [Bid]) {
   var suitor = first
   while suitor != nobody {
-    wanted = candidates.take_best(suitor) else return
+    wanted = rows[layout.share_of(suitor)].take_best(layout.index_of(suitor)) else return
     suitor = consider(edit offers[other_of(wanted)], bid(score_of(wanted), suitor))
   }
 }

@@ -1,0 +1,70 @@
+// How the sherds are divided among threads, and how one share sends things to the others.
+//
+// A share is a run of sherd numbers, and only one thread works on it at a time. There are usually
+// far more shares than threads, which evens out the work and keeps a share's data in the cache.
+import ./ranking { Sherd, SherdCount }
+
+// Below this many sherds, handing a share to a thread would cost more than it saves.
+const min_share_bits = 13
+
+// A thread writes to a batch for every share at once, and too many wouldn't fit in its cache.
+const share_count_bits = 8
+
+// Every share but the last has 2^share_bits sherds.
+pub data Layout { sherd_count: SherdCount, share_bits: Int where 0 <= it <= 32 }
+
+pub fn Layout.new(sherd_count: SherdCount) -> Layout {
+  share_bits = max(min_share_bits, u32(sherd_count).bit_width() - share_count_bits)
+  Layout { sherd_count, share_bits }
+}
+
+pub inline fn Layout.share_size(self) -> Int { 1 << @share_bits }
+
+pub fn Layout.share_count(self) -> Int { @sherd_count.ceil_div(@share_size()) }
+
+pub inline fn Layout.share_of(self, sherd: Sherd) -> Int { Int(sherd) >> @share_bits }
+
+// Returns a sherd's position within its share.
+pub inline fn Layout.index_of(self, sherd: Sherd) -> Int { Int(sherd) & (@share_size() - 1) }
+
+pub fn Layout.first_of(self, share: Int) -> Int { share * @share_size() }
+
+pub fn Layout.size_of(self, share: Int) -> Int {
+  min(@share_size(), @sherd_count - @first_of(share))
+}
+
+// What one sender has for the shares: a batch for each, end to end in one list. Only the sender
+// writes it, and the shares read it after the sender has finished, so it needs no lock.
+pub type Outbox<T: Plain> { items: List<T> = [], bounds: List<Int> }
+
+pub fn Outbox.new(layout: Layout) -> Outbox<T> {
+  Outbox { bounds: List.filled(layout.share_count() + 1, 0) }
+}
+
+pub fn Outbox.size(self) -> Size { @items.size }
+
+pub fn Outbox.batch_for(self, share: Int) -> [T] { @items[@bounds[share]..@bounds[share + 1]] }
+
+// Replaces the contents with `item(i)` for each `i` in `0..count`, sorted by the addressee's share.
+pub inline fn Outbox.fill(
+  edit self,
+  layout: Layout,
+  count: Size,
+  item: fn(Int) -> T,
+  addressee: fn(T) -> Sherd,
+) {
+  @bounds.fill(0)
+  for i in 0..count { @bounds[layout.share_of(addressee(item(i)))] += 1 }
+
+  // Each bound starts at the end of its batch, and moves back as the batch is filled.
+  for share in 1..@bounds.size { @bounds[share] += @bounds[share - 1] }
+
+  @items.truncate(count)
+  if count > 0 { @items.grow_to(count, item(0)) }
+  for i in 0..count {
+    next = item(i)
+    edit bound = @bounds[layout.share_of(addressee(next))]
+    bound -= 1
+    @items[bound] = next
+  }
+}

@@ -1,0 +1,29 @@
+test "the shares cover every sherd once" {
+  layout = Layout { sherd_count: each(0..20), share_bits: each(0..6) }
+  var sherd = 0
+  for share in 0..layout.share_count() {
+    expect layout.size_of(share) > 0 and layout.first_of(share) == sherd
+    for index in 0..layout.size_of(share) {
+      expect layout.share_of(u32(sherd)) == share and layout.index_of(u32(sherd)) == index
+      sherd += 1
+    }
+  }
+
+  expect sherd == layout.sherd_count
+}
+
+test "no collection has too many shares" (sherd_count: SherdCount) {
+  expect Layout.new(sherd_count).share_count() <= 1 << share_count_bits
+}
+
+test "each share gets just what was last sent to it" (sendings: List<List<u8>>) {
+  layout = Layout { sherd_count: 256, share_bits: 6 }
+  var outbox = Outbox<u8>.new(layout)
+  for sent in sendings {
+    outbox.fill(layout, sent.size, i => sent[i], sherd => u32(sherd))
+    expect outbox.size() == sent.size
+    for share in 0..4 {
+      expect outbox.batch_for(share).sorted() == sent.filter(sherd => sherd / 64 == share).sorted()
+    }
+  }
+}
