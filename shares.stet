@@ -43,6 +43,8 @@ pub fn Outbox.new(layout: Layout) -> Outbox<T> {
 
 pub fn Outbox.size(self) -> Size { @items.size }
 
+pub fn Outbox.all(self) -> [T] { @items }
+
 pub fn Outbox.batch_for(self, share: Int) -> [T] { @items[@bounds[share]..@bounds[share + 1]] }
 
 // Replaces the contents with `item(i)` for each `i` in `0..count`, sorted by the addressee's share.

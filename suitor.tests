@@ -3,10 +3,60 @@ import ./graphs { random_graph }
 import ./matching
 import ./reference/greedy
 
-test "shares of any size give the greedy method's pairs" (seed: Int) {
+// A limit of 0 does everything in rounds, and a high one does everything on one thread.
+test "shares of any size, and any number of rounds, give the greedy method's pairs" (seed: Int) {
   var rng = random.new(seed)
   graph = random_graph(edit rng, 60)
   layout = Layout { sherd_count: graph.sherd_count, share_bits: rng.below(7) }
-  offers = final_offers(layout, graph.joins)
+  offers = final_offers(layout, graph.joins, solo_limit: each(0, 3, 60))
   expect matching.from_offers(offers).pairs() == greedy.pairs(graph.joins)
+}
+
+// A test runs parallel loops in order, and rounds are only one of the possible timings. So this one
+// drives the two steps itself: shares act in any order, batches are split, delayed and overtaken,
+// and suitors go by offers that are out of date.
+test "any timing gives the greedy method's pairs" (seed: Int) {
+  var rng = random.new(seed)
+  graph = random_graph(edit rng, 40)
+  layout = Layout { sherd_count: graph.sherd_count, share_bits: rng.below(5) }
+
+  var suitors = candidates.by_share(layout, graph.joins)
+    .map(rows => Suitors { candidates: rows, proposals: Outbox.new(layout) })
+  var free = List.filled_by(graph.sherd_count, sherd => u32(sherd)), in_transit = List<Proposal>()
+  var offers = List.filled(graph.sherd_count, no_bid), last_seen = copy offers
+  while free.size + in_transit.size > 0 {
+    share = rng.below(layout.share_count())
+    match rng.below(3) {
+      0 => {
+        batch = take_some(edit rng, edit free, sherd => layout.share_of(sherd) == share)
+        suitors[share].propose(layout, batch, last_seen)
+        in_transit.extend(suitors[share].proposals.all())
+      }
+      1 => {
+        batch = take_some(edit rng, edit in_transit, each => layout.share_of(each.to) == share)
+        receive(layout, batch, edit offers.chunk_up_to(share, layout.share_size()), edit free)
+      }
+      else => {
+        sherd = rng.below(graph.sherd_count)
+        last_seen[sherd] = offers[sherd]
+      }
+    }
+  }
+
+  expect matching.from_offers(offers).pairs() == greedy.pairs(graph.joins)
+}
+
+// Removes about half of the wanted items, and returns them in a random order.
+fn take_some<T: Plain>(
+  edit rng: random.Rng,
+  edit items: List<T>,
+  is_wanted: fn(T) -> Bool,
+) -> List<T> {
+  var taken = List<T>()
+  for i in reverse 0..items.size {
+    if is_wanted(items[i]) and rng.chance(0.5) { taken.push(items.swap_remove(i)) }
+  }
+
+  rng.shuffle(edit taken)
+  taken
 }
