@@ -60,11 +60,42 @@ fn Candidates.new(layout: Layout, share: Int, dealt: [Outbox<Join>]) -> Candidat
 
   for index, start in next {
     end = if index + 1 < next.size { next[index + 1] } else { size }
-    bids[start..end - 1].sort_with((x, y) => x > y)
+    sort_best_first(edit bids[start..end - 1])
   }
 
   Candidates { bids, next }
 }
+
+// Most rows are short, and a usual sort would spend its time on branches that it guessed wrong.
+inline fn sort_best_first(edit row: [Bid]) {
+  if row.size <= 8 {
+    sort_short<8>(edit row)
+  } else if row.size <= 16 {
+    sort_short<16>(edit row)
+  } else {
+    row.sort_with((x, y) => x > y)
+  }
+}
+
+// An insertion sort that never stops early, and so needs no branches.
+inline fn sort_short<n>(edit row: [Bid]) {
+  require row.size <= n
+
+  var sorted = [no_bid; n]
+  for next in row {
+    var sinking = next
+    for k in 0..n {
+      (sorted[k], sinking) = (max(sorted[k], sinking), min(sorted[k], sinking))
+    }
+  }
+
+  row.copy_from(sorted[..row.size])
+}
+
+// Starts to fetch where a sherd has got to in its row, which `prefetch_best` will need.
+pub inline fn Candidates.prefetch_position(self, index: Int) { @next.prefetch(index) }
+
+pub inline fn Candidates.prefetch_best(self, index: Int) { @bids.prefetch(@next[index]) }
 
 // Returns the best untried candidate of the share's sherd at `index`, which then counts as tried.
 pub inline fn Candidates.take_best(edit self, index: Int) -> Bid? {

@@ -1,3 +1,5 @@
+import random
+
 fn Candidates.take_all(edit self, index: Int) -> List<Bid> {
   var row = List<Bid>()
   while @take_best(index) is some(best) { row.push(best) }
@@ -17,4 +19,14 @@ test "a join is a candidate of both its sherds, and the best comes first" {
   expect shares[1].take_all(0) == [bid(9, 3), bid(5, 0)]
   expect shares[1].take_all(1) == [bid(9, 2), bid(5, 0)]
   expect shares[0].take_best(0) is none
+}
+
+test "a row of any length is sorted best first" (seed: Int) {
+  var rng = random.new(seed)
+  for size in 0..20 {
+    var row = List.filled_by(size, _ => if rng.chance(0.3) { bid(0, 1) } else { rng.next() })
+    expected = row.sorted().reversed()
+    sort_best_first(edit row)
+    expect row == expected
+  }
 }

@@ -1,9 +1,10 @@
 // The matcher's answer.
+import parallel
 import ./ranking { Bid, Join, Sherd, no_bid, other_of, score_of }
 
 // Says which sherd is paired with which.
 pub type Matching { offers: List<Bid> }
-  where every sherd in 0..offers.size { is_mutual(offers, sherd) }
+  claim every sherd in 0..@offers.size { is_mutual(@offers, sherd) }
 
 Matching is Equal
 
@@ -19,7 +20,11 @@ fn is_mutual(offers: [Bid], sherd: Int) -> Bool {
 }
 
 // Panics unless the offers are mutual, which only a bug in the matcher could cause.
-pub fn from_offers(take offers: List<Bid>) -> Matching { Matching { offers } }
+pub fn from_offers(take offers: List<Bid>) -> Matching {
+  verdicts = parallel.filled_by(offers.size, sherd => is_mutual(offers, sherd))
+  if verdicts.has(false) { panic("the matcher ended with an offer that isn't mutual") }
+  Matching { offers }
+}
 
 pub fn Matching.sherd_count(self) -> Size { @offers.size }
 

@@ -6,6 +6,7 @@
 
 pub module
 
+import parallel
 import ./matching
 import ./ranking
 import ./shares { Layout }
@@ -52,8 +53,8 @@ fn check_joins(sherd_count: SherdCount, joins: [Join]) fails BadJoin {
     join.a < sherd_count and join.b < sherd_count and join.a != join.b
   }
 
-  for at, join in joins {
-    if max(join.a, join.b) >= sherd_count { fail :unknown_sherd(at) }
-    if join.a == join.b { fail :joined_to_itself(at) }
-  }
+  at = parallel.find_where(joins, join => max(join.a, join.b) >= sherd_count or join.a == join.b)
+    else return
+  if max(joins[at].a, joins[at].b) >= sherd_count { fail :unknown_sherd(at) }
+  fail :joined_to_itself(at)
 }

@@ -80,7 +80,15 @@ fn Suitors.propose(edit self, layout: Layout, take free: List<Sherd>, offers: [B
   var hopes = List<Proposal>(), proposals = List<Proposal>()
   while not free.is_empty() {
     hopes.clear()
-    for suitor in free {
+    for i, suitor in free {
+      if free.get(i + 2 * prefetch_distance) is some(later) {
+        @candidates.prefetch_position(layout.index_of(later))
+      }
+
+      if free.get(i + prefetch_distance) is some(later) {
+        @candidates.prefetch_best(layout.index_of(later))
+      }
+
       wanted = @candidates.take_best(layout.index_of(suitor)) else continue
       hopes.push(Proposal { to: other_of(wanted), from: suitor, score: score_of(wanted) })
     }
