@@ -40,13 +40,16 @@ pub fn Dig.new(sherd_count: SherdCount, seed: Int) -> Dig {
   site = Site { sherd_count, salt: rng.next() }
 
   // Each sherd's right and lower edges are tried against the real neighbour and against a stranger.
-  joins = parallel.filled_by(if sherd_count < 2 { 0 } else { 4 * sherd_count }, i => {
+  var joins = parallel.filled_by(if sherd_count < 2 { 0 } else { 4 * sherd_count }, i => {
     place = i / 4
     direction: Direction = if i % 2 == 0 { :right } else { :down }
     real = if i % 4 < 2 { site.neighbour(place, direction) } else { none }
     other = real else site.stranger(place, i)
-    Join { a: sherds[place], b: sherds[other], score: site.score(place, other, direction) }
+    Join { a: u32(place), b: u32(other), score: site.score(place, other, direction) }
   })
+
+  // Turning places into sherd numbers has a short loop to itself, so that its cache misses overlap.
+  joins.parallel_each((_, edit join) => { (join.a, join.b) = (sherds[join.a], sherds[join.b]) })
 
   var places = List<u32>.filled(sherd_count, 0)
   for place, sherd in sherds { places[sherd] = u32(place) }
