@@ -44,17 +44,46 @@ BadJoin is Shown {
 // their lower sherd and then their higher one, lowest first. The joins can be in any order, and two
 // sherds can have several between them.
 pub fn pair_up(sherd_count: SherdCount, joins: [Join]) -> Matching fails BadJoin {
+  claim succeeds == every join in joins { is_sensible(sherd_count, join) }
+  claim if fails BadJoin.unknown_sherd(at) { is_first_bad(sherd_count, joins, at) }
+  claim if fails BadJoin.joined_to_itself(at) { is_first_bad(sherd_count, joins, at) }
+
+  tested claim if succeeds { is_greedy(result.pairs(), joins) }
+
   check_joins(sherd_count, joins)
   matching.from_offers(suitor.final_offers(Layout.new(sherd_count), joins))
 }
 
 fn check_joins(sherd_count: SherdCount, joins: [Join]) fails BadJoin {
-  claim succeeds == every join in joins {
-    join.a < sherd_count and join.b < sherd_count and join.a != join.b
-  }
-
   at = parallel.find_where(joins, join => max(join.a, join.b) >= sherd_count or join.a == join.b)
     else return
   if max(joins[at].a, joins[at].b) >= sherd_count { fail :unknown_sherd(at) }
   fail :joined_to_itself(at)
+}
+
+spec fn is_sensible(sherd_count: Int, join: Join) -> Bool {
+  join.a < sherd_count and join.b < sherd_count and join.a != join.b
+}
+
+spec fn is_first_bad(sherd_count: Int, joins: [Join], at: Int) -> Bool {
+  0 <= at < joins.size
+    and not is_sensible(sherd_count, joins[at])
+    and every join in joins[..at] { is_sensible(sherd_count, join) }
+}
+
+// Every pair is one of the joins, and every other join lost one of its sherds to a better pair. Of
+// all the ways to pair sherds, only the greedy method's is like that.
+spec fn is_greedy(pairs: [Join], joins: [Join]) -> Bool {
+  (every pair in pairs {
+    joins.has(pair) or joins.has(Join { a: pair.b, b: pair.a, score: pair.score })
+  })
+    and every join in joins {
+      any pair in pairs {
+        share_a_sherd(pair, join) and not ranking.outranks(join, pair)
+      }
+    }
+}
+
+spec fn share_a_sherd(x: Join, y: Join) -> Bool {
+  x.a == y.a or x.a == y.b or x.b == y.a or x.b == y.b
 }

@@ -64,3 +64,11 @@ test "no sherd is in two pairs, and no two singles could have been joined" (seed
 
   expect graph.joins.all(each => paired.has(each.a) or paired.has(each.b))
 }
+
+test "the order of the joins, and which way round they are, make no difference" (seed: Int) {
+  var rng = random.new(seed)
+  graph = random_graph(edit rng, 60)
+  var turned = graph.joins.map(each => join(each.b, each.a, each.score))
+  rng.shuffle(edit turned)
+  expect pair_up(graph.sherd_count, turned) == pair_up(graph.sherd_count, graph.joins)
+}

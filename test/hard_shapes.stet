@@ -16,7 +16,7 @@ fn main() {
     Join { a: sherds[i], b: sherds[i + 1], score: u32(i) }
   }))
 
-  // There are just too many for one thread to take over, so this has the most rounds.
+  // There are just too many for one thread to take over, so this takes thousands of rounds.
   chain_size = 4000
   check("2,500 chains", List.filled_by(sherd_count - 1, i => {
     Join { a: sherds[i], b: sherds[i + 1], score: u32((i + 1) % chain_size) }
