@@ -1,45 +1,55 @@
-// Each sherd's candidates, best first, in flat arrays that belong to its share.
+// Each sherd's candidates in one tier, best first, in flat arrays that belong to its share.
 import parallel
-import ./ranking { Bid, Join, bid, no_bid }
+import ./ranking { Bid, Join, Sherd, bid, no_bid }
 import ./shares { Layout, Outbox }
+import ./sherd_set { Numbering, SherdSet }
+import ./tiers { Tier }
 
-// One share's candidates. `bids` has a row for each of its sherds, which ends with `no_bid`.
-// `next[index]` is the position there of the best candidate that a sherd hasn't tried yet.
-pub type Candidates { bids: List<Bid>, next: List<Int> }
+// A dealer takes at least this many joins, unless there are more shares than that makes dealers.
+const least_hand = 1 << 16
+const most_dealers = 256
 
-// Returns each share's candidates. The joins are first dealt out to the shares at both their ends,
-// so that no thread has to write to another's rows.
-pub fn by_share(layout: Layout, joins: [Join]) -> List<Candidates> {
-  dealer_count = layout.share_count()
-  dealt = parallel.filled_by(dealer_count, dealer => {
-    deal(
+// Deals a tier's open joins out to the shares at both their ends, so that no thread has to write to
+// another's rows. In each copy, `a` is the sherd that it was sent to.
+pub fn deal(layout: Layout, joins: [Join], tier: Tier, paired: SherdSet) -> List<Outbox<Join>> {
+  dealer_count = max(layout.share_count(), min(joins.size / least_hand, most_dealers))
+  parallel.filled_by(dealer_count, dealer => {
+    hand = joins[joins.size * dealer / dealer_count..joins.size * (dealer + 1) / dealer_count]
+    open = tier.open_joins(hand, paired)
+    var outbox = Outbox<Join>.new(layout)
+    outbox.fill(
       layout,
-      joins[joins.size * dealer / dealer_count..joins.size * (dealer + 1) / dealer_count],
+      2 * open.size,
+      i => if i % 2 == 0 { open[i / 2] } else { turned_around(open[i / 2]) },
+      join => join.a,
     )
+
+    outbox
   })
-
-  parallel.filled_by(layout.share_count(), share => Candidates.new(layout, share, dealt))
-}
-
-// Sends each join to both of its sherds. In each copy, `a` is the sherd that it was sent to.
-fn deal(layout: Layout, joins: [Join]) -> Outbox<Join> {
-  var outbox = Outbox<Join>.new(layout)
-  outbox.fill(
-    layout,
-    2 * joins.size,
-    i => if i % 2 == 0 { joins[i / 2] } else { turned_around(joins[i / 2]) },
-    join => join.a,
-  )
-
-  outbox
 }
 
 inline fn turned_around(join: Join) -> Join { Join { a: join.b, b: join.a, score: join.score } }
 
-fn Candidates.new(layout: Layout, share: Int, dealt: [Outbox<Join>]) -> Candidates {
-  var next = List.filled(layout.size_of(share), 0)
-  for outbox in dealt {
-    for join in outbox.batch_for(share) { next[layout.index_of(join.a)] += 1 }
+// One share's candidates. Only the sherds that have some get a row of `bids`, which ends with
+// `no_bid`. `next[row]` is the position there of the best candidate that hasn't been tried yet.
+pub type Candidates {
+  pub readonly sherds: List<Sherd>,  // whose row each is
+  rows: Numbering,
+  bids: List<Bid>,
+  next: List<Int>,
+}
+
+// `ends` has the joins whose `a` is in this share.
+pub fn Candidates.new(layout: Layout, share: Int, ends: [Join]) -> Candidates {
+  var present = SherdSet.new(layout.size_of(share))
+  for join in ends { present.add(layout.index_of(join.a)) }
+  rows = Numbering.new(present)
+
+  var next = List.filled(present.size(), 0), sherds = List<Sherd>.filled(next.size, 0)
+  for join in ends {
+    row = rows.of(layout.index_of(join.a))
+    next[row] += 1
+    sherds[row] = join.a
   }
 
   // Each position starts at the end of its row, and moves back as the row is filled.
@@ -50,20 +60,18 @@ fn Candidates.new(layout: Layout, share: Int, dealt: [Outbox<Join>]) -> Candidat
   }
 
   var bids = List.filled(size, no_bid)
-  for outbox in dealt {
-    for join in outbox.batch_for(share) {
-      edit position = next[layout.index_of(join.a)]
-      position -= 1
-      bids[position] = bid(join.score, join.b)
-    }
+  for join in ends {
+    edit position = next[rows.of(layout.index_of(join.a))]
+    position -= 1
+    bids[position] = bid(join.score, join.b)
   }
 
-  for index, start in next {
-    end = if index + 1 < next.size { next[index + 1] } else { size }
+  for row, start in next {
+    end = if row + 1 < next.size { next[row + 1] } else { size }
     sort_best_first(edit bids[start..end - 1])
   }
 
-  Candidates { bids, next }
+  Candidates { sherds, rows, bids, next }
 }
 
 // Most rows are short, and a usual sort would spend its time on branches that it guessed wrong.
@@ -93,14 +101,16 @@ inline fn sort_short<n>(edit row: [Bid]) {
 }
 
 // Starts to fetch where a sherd has got to in its row, which `prefetch_best` will need.
-pub inline fn Candidates.prefetch_position(self, index: Int) { @next.prefetch(index) }
+pub inline fn Candidates.prefetch_position(self, index: u32) { @next.prefetch(@rows.of(index)) }
 
-pub inline fn Candidates.prefetch_best(self, index: Int) { @bids.prefetch(@next[index]) }
+pub inline fn Candidates.prefetch_best(self, index: u32) { @bids.prefetch(@next[@rows.of(index)]) }
 
 // Returns the best untried candidate of the share's sherd at `index`, which then counts as tried.
-pub inline fn Candidates.take_best(edit self, index: Int) -> Bid? {
-  best = @bids[@next[index]]
+// The sherd has to have a row.
+pub inline fn Candidates.take_best(edit self, index: u32) -> Bid? {
+  edit position = @next[@rows.of(index)]
+  best = @bids[position]
   if best == no_bid { return none }
-  @next[index] += 1
+  position += 1
   best
 }

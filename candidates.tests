@@ -1,6 +1,6 @@
 import random
 
-fn Candidates.take_all(edit self, index: Int) -> List<Bid> {
+fn Candidates.take_all(edit self, index: u32) -> List<Bid> {
   var row = List<Bid>()
   while @take_best(index) is some(best) { row.push(best) }
   row
@@ -13,12 +13,15 @@ test "a join is a candidate of both its sherds, and the best comes first" {
     Join { a: 3, b: 2, score: 9 },
   ]
 
-  var shares = by_share(Layout { sherd_count: 4, share_bits: 1 }, joins)
-  expect shares[0].take_all(0) == [bid(5, 2), bid(5, 3)]
-  expect shares[0].take_all(1).is_empty()
-  expect shares[1].take_all(0) == [bid(9, 3), bid(5, 0)]
-  expect shares[1].take_all(1) == [bid(9, 2), bid(5, 0)]
-  expect shares[0].take_best(0) is none
+  layout = Layout { sherd_count: 4, share_bits: 1 }
+  dealt = deal(layout, joins, tiers.all_joins, SherdSet.new(4))
+  var by_share =
+    List.filled_by(2, share => Candidates.new(layout, share, shares.gather(dealt, share)))
+  expect by_share[0].take_all(0) == [bid(5, 2), bid(5, 3)]
+  expect by_share[0].sherds == [0]
+  expect by_share[1].take_all(0) == [bid(9, 3), bid(5, 0)]
+  expect by_share[1].take_all(1) == [bid(9, 2), bid(5, 0)]
+  expect by_share[0].take_best(0) is none
 }
 
 test "a row of any length is sorted best first" (seed: Int) {

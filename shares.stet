@@ -25,7 +25,7 @@ pub fn Layout.share_count(self) -> Int { @sherd_count.ceil_div(@share_size()) }
 pub inline fn Layout.share_of(self, sherd: Sherd) -> Int { Int(sherd) >> @share_bits }
 
 // Returns a sherd's position within its share.
-pub inline fn Layout.index_of(self, sherd: Sherd) -> Int { Int(sherd) & (@share_size() - 1) }
+pub inline fn Layout.index_of(self, sherd: Sherd) -> u32 { sherd & u32(@share_size() - 1) }
 
 pub fn Layout.first_of(self, share: Int) -> Int { share * @share_size() }
 
@@ -69,4 +69,11 @@ pub inline fn Outbox.fill(
     bound -= 1
     @items[bound] = next
   }
+}
+
+// Returns all that the senders have for one share.
+pub fn gather<T: Plain>(outboxes: [Outbox<T>], share: Int) -> List<T> {
+  var items = List<T>()
+  for outbox in outboxes { items.extend(outbox.batch_for(share)) }
+  items
 }

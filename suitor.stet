@@ -13,6 +13,8 @@ import parallel
 import ./candidates { Candidates }
 import ./ranking { Bid, Join, Sherd, bid, no_bid, nobody, other_of, score_of }
 import ./shares { Layout, Outbox }
+import ./sherd_set { SherdSet }
+import ./tiers
 
 // A round has a fixed cost, and a chain of displacements moves only one link in each. Millions of
 // sherds can form one chain, so once there are this few free suitors, one thread follows them all.
@@ -33,25 +35,52 @@ pub fn final_offers(
   layout: Layout,
   joins: [Join],
   solo_limit: Size = default_solo_limit,
+  least_tier: Size = tiers.default_least_tier,
 ) -> List<Bid> {
-  var suitors = List<Suitors>(), rejections = List<Outbox<Sherd>>()
-  for rows in take candidates.by_share(layout, joins) {
-    suitors.push(Suitors { candidates: rows, proposals: Outbox.new(layout) })
-    rejections.push(Outbox.new(layout))
+  var offers = List.filled(layout.sherd_count, no_bid), paired = SherdSet.new(layout.sherd_count)
+  var planner = tiers.Planner.new(layout.sherd_count, joins, least_tier)
+  while planner.next(paired) is some(tier) {
+    dealt = candidates.deal(layout, joins, tier, paired)
+    var suitors = parallel.filled_by(layout.share_count(), share => {
+      Suitors.new(layout, share, shares.gather(dealt, share))
+    })
+
+    court(layout, edit suitors, edit offers, solo_limit)
+    winners =
+      parallel.filled_by(suitors.size, share => suitors[share].winners(layout, share, offers))
+    for share, members in winners { paired.add_share(layout.first_of(share), members) }
   }
 
+  offers
+}
+
+fn Suitors.new(layout: Layout, share: Int, ends: [Join]) -> Suitors {
+  Suitors { candidates: Candidates.new(layout, share, ends), proposals: Outbox.new(layout) }
+}
+
+// Returns those of the share's suitors that have ended up with a partner.
+fn Suitors.winners(self, layout: Layout, share: Int, offers: [Bid]) -> SherdSet {
+  var winners = SherdSet.new(layout.size_of(share))
+  for sherd in @candidates.sherds {
+    if offers[sherd] != no_bid { winners.add(layout.index_of(sherd)) }
+  }
+
+  winners
+}
+
+// Has the suitors propose until none of them has a proposal left to make.
+fn court(layout: Layout, edit suitors: [Suitors], edit offers: [Bid], solo_limit: Size) {
   // Everybody starts out free, as if just rejected.
-  rejections.parallel_each((share, edit outbox) => {
-    outbox.fill(layout, layout.size_of(share), i => u32(layout.first_of(share) + i), sherd => sherd)
+  var rejections = parallel.map(suitors, own => {
+    var outbox = Outbox<Sherd>.new(layout)
+    outbox.fill(layout, own.candidates.sherds.size, i => own.candidates.sherds[i], sherd => sherd)
+    outbox
   })
 
   share_size = layout.share_size()
-  var offers = List.filled(layout.sherd_count, no_bid)
   while rejections.sum(outbox => outbox.size()) > solo_limit {
     suitors.parallel_each((share, edit own) => {
-      var free = List<Sherd>()
-      for outbox in rejections { free.extend(outbox.batch_for(share)) }
-      own.propose(layout, free, offers)
+      own.propose(layout, shares.gather(rejections, share), offers)
     })
 
     parallel.each_index(layout.share_count(), share => {
@@ -68,8 +97,6 @@ pub fn final_offers(
   for outbox in rejections {
     for suitor in outbox.all() { follow_chain(layout, suitor, edit suitors, edit offers) }
   }
-
-  offers
 }
 
 // Finds each free suitor's best partner whose offer it can beat, and posts those proposals. A

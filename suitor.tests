@@ -4,11 +4,13 @@ import ./matching
 import ./reference/greedy
 
 // A limit of 0 does everything in rounds, and a high one does everything on one thread.
-test "shares of any size, and any number of rounds, give the greedy method's pairs" (seed: Int) {
+test "shares of any size, and any number of rounds and tiers, give the greedy method's pairs" (
+  seed: Int,
+) {
   var rng = random.new(seed)
   graph = random_graph(edit rng, 60)
   layout = Layout { sherd_count: graph.sherd_count, share_bits: rng.below(7) }
-  offers = final_offers(layout, graph.joins, solo_limit: each(0, 3, 60))
+  offers = final_offers(layout, graph.joins, solo_limit: each(0, 3, 60), least_tier: each(0, 1000))
   expect matching.from_offers(offers).pairs() == greedy.pairs(graph.joins)
 }
 
@@ -20,9 +22,12 @@ test "any timing gives the greedy method's pairs" (seed: Int) {
   graph = random_graph(edit rng, 40)
   layout = Layout { sherd_count: graph.sherd_count, share_bits: rng.below(5) }
 
-  var suitors = candidates.by_share(layout, graph.joins)
-    .map(rows => Suitors { candidates: rows, proposals: Outbox.new(layout) })
-  var free = List.filled_by(graph.sherd_count, sherd => u32(sherd)), in_transit = List<Proposal>()
+  dealt = candidates.deal(layout, graph.joins, tiers.all_joins, SherdSet.new(graph.sherd_count))
+  var suitors = List.filled_by(
+    layout.share_count(),
+    share => Suitors.new(layout, share, shares.gather(dealt, share)),
+  )
+  var free = suitors.flat_map(own => own.candidates.sherds), in_transit = List<Proposal>()
   var offers = List.filled(graph.sherd_count, no_bid), last_seen = copy offers
   while free.size + in_transit.size > 0 {
     share = rng.below(layout.share_count())

@@ -1,0 +1,126 @@
+// Lets the joins in a tier at a time, from the best down.
+//
+// No worse join can undo a pair, so the pairs that one tier ends with are final. Most of the later
+// joins then have a sherd that's already paired, and cost only a glance at a set. On ten million
+// sherds, that leaves about a fifth of the joins for the suitors to look at.
+import masks
+import ./ranking { Join, bid }
+import ./sherd_set { SherdSet }
+
+// A tier with fewer joins than this wouldn't repay its fixed costs.
+pub const default_least_tier = 4096
+
+// Each tier takes a pass through all the joins, so there mustn't be too many.
+const most_tiers = 32
+
+// A join's place in the ranking, apart from its higher sherd. Higher is better.
+type Level = u64
+
+inline fn level_of(join: Join) -> Level { bid(join.score, min(join.a, join.b)) }
+
+// The joins whose levels are in this range, which includes both ends.
+pub data Tier { lowest: Level, highest: Level } where lowest <= highest
+
+pub const all_joins = Tier { lowest: 0, highest: u64.max_value() }
+
+// Chooses the tiers by a sample of the joins. A misleading sample can cost time, but never changes
+// the answer, since the tiers always cover every level once, in order.
+pub type Planner {
+  sherd_count: Size,
+  join_count: Size,
+  least_tier: Size,
+  sample: List<Join>,       // best first
+  left: Tier? = all_joins,  // what hasn't been let in yet
+}
+
+pub fn Planner.new(sherd_count: Size, joins: [Join], least_tier: Size) -> Planner {
+  size = if joins.size <= least_tier {
+    0
+  } else {
+    min(joins.size, min(64 + joins.size / 1024, 2048))
+  }
+
+  // Lists of joins often repeat a pattern, which even steps could keep time with.
+  var sample = List.filled_by(size, i => {
+    step = joins.size / size
+    joins[i * step + Int((u64(i) *% 0x9e37_79b9_7f4a_7c15).mul_high(u64(step)))]
+  })
+
+  sample.sort_with((x, y) => level_of(x) > level_of(y))
+  Planner { sherd_count, join_count: joins.size, least_tier, sample }
+}
+
+// Returns the next tier, or none after the last.
+pub fn Planner.next(edit self, paired: SherdSet) -> Tier? {
+  left = try @left.take()
+  open = @sample.filter(join => level_of(join) <= left.highest and is_open(join, paired))
+  if open.is_empty() { return left }
+
+  // Larger tiers have more joins that lose, and smaller ones take more passes.
+  singles = @sherd_count - paired.size()
+  wanted = max(singles / 2, max(@join_count / most_tiers, @least_tier))
+  sampled = max(1, (wanted * @sample.size).ceil_div(@join_count))
+  if 2 * open.size <= 3 * sampled { return left }
+
+  lowest = level_of(open[sampled - 1])
+  if lowest > 0 { @left = Tier { lowest: 0, highest: lowest - 1 } }
+  Tier { lowest, highest: left.highest }
+}
+
+// Whether both of a join's sherds are still single.
+pub inline fn is_open(join: Join, paired: SherdSet) -> Bool {
+  not (paired.has(join.a) | paired.has(join.b))
+}
+
+inline fn Tier.has(self, join: Join) -> Bool { level_of(join) -% @lowest <= @highest - @lowest }
+
+// The joins are sifted in blocks that stay in the fastest cache.
+const block_size = 1024
+
+// How many joins ahead to start fetching.
+const prefetch_distance = 256
+
+// Returns the joins of this tier that are still open. Nobody is paired before the first tier.
+pub simd fn Tier.open_joins(self, joins: [Join], paired: SherdSet) -> List<Join> {
+  is_first = @highest == all_joins.highest
+  var open = List<Join>(), kept = [Join { a: 0, b: 0, score: 0 }; block_size], at: Size = 0
+  while at + block_size <= joins.size {
+    block = joins[at..at + block_size]
+
+    // No branch could guess these tests, so each join is stored, and only counted if it passes.
+    var count = 0
+    for start in 0..block_size by 64 {
+      for line in 0..12 {
+        joins.prefetch(at + start + prefetch_distance + line * 16 / 3)
+      }
+
+      group = block[start..start + 64]
+      var inside = masks.bitmask_x64(k => @has(group[k]))
+      while inside != 0 {
+        join = group[masks.first_set_bit(inside)]
+        inside = masks.clear_first_set_bit(inside)
+        kept[count] = join
+        count += Int(is_first or not paired.has(join.a))
+      }
+    }
+
+    if not is_first {
+      half_open = count
+      count = 0
+      for i in 0..half_open {
+        join = kept[i]
+        kept[count] = join
+        count += Int(not paired.has(join.b))
+      }
+    }
+
+    open.extend(kept[..count])
+    at += block_size
+  }
+
+  for join in joins[at..] {
+    if @has(join) and is_open(join, paired) { open.push(join) }
+  }
+
+  open
+}

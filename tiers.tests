@@ -1,0 +1,50 @@
+import random
+import ./graphs { random_graph }
+
+fn pair_some(edit rng: random.Rng, sherd_count: Int, edit paired: SherdSet) {
+  for _ in 0..sherd_count / 4 { paired.add(u32(rng.below(sherd_count))) }
+}
+
+test "the tiers cover every level once, from the best down" (seed: Int) {
+  var rng = random.new(seed)
+  graph = random_graph(edit rng, 200)
+  var planner = Planner.new(graph.sherd_count, graph.joins, least_tier: 0)
+  var paired = SherdSet.new(graph.sherd_count), tiers = List<Tier>()
+  while planner.next(paired) is some(tier) {
+    tiers.push(tier)
+    if rng.chance(0.5) { pair_some(edit rng, graph.sherd_count, edit paired) }
+  }
+
+  expect tiers[0].highest == u64.max_value() and tiers[tiers.size - 1].lowest == 0
+  for i in 1..tiers.size { expect tiers[i].highest == tiers[i - 1].lowest - 1 }
+}
+
+test "equal scores are split into tiers too, but never too many" {
+  joins = List.filled_by(5000, i => Join { a: u32(i % 100), b: 100, score: 7 })
+  var planner = Planner.new(101, joins, least_tier: 0), count = 0
+  while planner.next(SherdSet.new(101)) is not none { count += 1 }
+  expect 10 < count <= most_tiers
+}
+
+test "a tier lets in just its open joins, from a list of several blocks" (seed: Int) {
+  var rng = random.new(seed)
+  joins = List.filled_by(rng.below(3 * block_size), _ => {
+    Join {
+      a: u32(rng.below(40)),
+      b: u32(rng.below(40)),
+      score: u32([0, 1, 0xffff_ffff][rng.below(3)]),
+    }
+  })
+
+  var planner = Planner.new(40, joins, least_tier: joins.size / 4), paired = SherdSet.new(40)
+  while planner.next(paired) is some(tier) {
+    expected = joins.filter(join => {
+      tier.lowest <= level_of(join) <= tier.highest
+        and not paired.has(join.a)
+        and not paired.has(join.b)
+    })
+
+    expect tier.open_joins(joins, paired) == expected
+    pair_some(edit rng, 40, edit paired)
+  }
+}
