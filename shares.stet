@@ -71,9 +71,23 @@ pub inline fn Outbox.fill(
   }
 }
 
+// Visits the batch that each sender has for one share.
+pub inline fn each_batch<T: Plain>(outboxes: [Outbox<T>], share: Int, visit: fn([T])) {
+  for i, outbox in outboxes {
+    // The batches lie far apart, so the processor can't tell which one comes next.
+    if outboxes.get(i + 4) is some(later) { later.bounds.prefetch(share) }
+    if outboxes.get(i + 2) is some(later) {
+      batch = later.batch_for(share)
+      for at in 0..min(batch.size, 256) by 5 { batch.prefetch(at) }
+    }
+
+    visit(outbox.batch_for(share))
+  }
+}
+
 // Returns all that the senders have for one share.
 pub fn gather<T: Plain>(outboxes: [Outbox<T>], share: Int) -> List<T> {
   var items = List<T>()
-  for outbox in outboxes { items.extend(outbox.batch_for(share)) }
+  each_batch(outboxes, share, batch => items.extend(batch))
   items
 }

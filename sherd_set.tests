@@ -1,3 +1,9 @@
+fn SherdSet.members(self) -> List<Sherd> {
+  var members = List<Sherd>()
+  @each_member(sherd => members.push(sherd))
+  members
+}
+
 test "a set has just what was added, and numbers it in order" (added: List<u8>) {
   var set = SherdSet.new(256)
   for sherd in added { set.add(sherd) }
@@ -23,4 +29,15 @@ test "shares of any size add up to the whole set" (added: List<u8>) {
   }
 
   expect whole.members() == Set.of(added.map(sherd => u32(sherd))).keys().sorted()
+}
+
+test "a share's members can be found by a test, and another set's removed" (added: List<u8>) {
+  var others = SherdSet.new(256)
+  for sherd in added { others.add(sherd) }
+
+  (first, size) = each((0, 200), (128, 128), (72, 8), (255, 1))
+  var set = SherdSet.of_items(List.filled_by(size, i => i), i => i % 3 != 1)
+  set.remove_all(others, first)
+  expect set.members()
+    == List.filled_by(size, i => u32(i)).filter(i => i % 3 != 1 and not added.has(u8(first + i)))
 }

@@ -11,6 +11,7 @@
 // free suitor is in an outbox of rejections, so counting those tells whether any work is left.
 import parallel
 import ./candidates { Candidates }
+import ./opening
 import ./ranking { Bid, Join, Sherd, bid, no_bid, nobody, other_of, score_of }
 import ./shares { Layout, Outbox }
 import ./sherd_set { SherdSet }
@@ -37,12 +38,14 @@ pub fn final_offers(
   solo_limit: Size = default_solo_limit,
   least_tier: Size = tiers.default_least_tier,
 ) -> List<Bid> {
-  var offers = List.filled(layout.sherd_count, no_bid), paired = SherdSet.new(layout.sherd_count)
+  var offers = parallel.filled_by(layout.sherd_count, _ => no_bid)
+  var paired = SherdSet.new(layout.sherd_count)
   var planner = tiers.Planner.new(layout.sherd_count, joins, least_tier)
   while planner.next(paired) is some(tier) {
     dealt = candidates.deal(layout, joins, tier, paired)
+    opening.pair_first_choices(layout, dealt, edit offers, edit paired)
     var suitors = parallel.filled_by(layout.share_count(), share => {
-      Suitors.new(layout, share, shares.gather(dealt, share))
+      Suitors.new(layout, share, opening.still_open(dealt, share, paired))
     })
 
     court(layout, edit suitors, edit offers, solo_limit)
