@@ -15,8 +15,10 @@ test "a join is a candidate of both its sherds, and the best comes first" {
 
   layout = Layout { sherd_count: 4, share_bits: 1 }
   dealt = deal(layout, joins, tiers.all_joins, SherdSet.new(4))
-  var by_share =
-    List.filled_by(2, share => Candidates.new(layout, share, shares.gather(dealt, share)))
+  var by_share = List.filled_by(
+    2,
+    share => Candidates.new(layout, share, still_open(layout, dealt, share, SherdSet.new(4))),
+  )
   expect by_share[0].take_all(0) == [bid(5, 2), bid(5, 3)]
   expect by_share[0].sherds == [0]
   expect by_share[1].take_all(0) == [bid(9, 3), bid(5, 0)]

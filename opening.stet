@@ -52,13 +52,15 @@ inline fn warm_up(choices: [Bid]) {
 fn choose(layout: Layout, share: Int, dealt: [Outbox<Join>], edit choices: [Bid]) {
   hint.no_inline()
   warm_up(choices)
-  shares.each_batch(dealt, share, batch => {
-    for join in batch {
-      edit choice = choices[layout.index_of(join.a)]
-      choice = max(choice, bid(join.score, join.b))
+  shares.each_item(dealt, share, join => {
+    raise(edit choices[layout.index_of(join.a)], bid(join.score, join.b))
+    if layout.same_share(join.a, join.b) {
+      raise(edit choices[layout.index_of(join.b)], bid(join.score, join.a))
     }
   })
 }
+
+inline fn raise(edit choice: Bid, other: Bid) { choice = max(choice, other) }
 
 simd fn with_a_choice(choices: [Bid]) -> SherdSet {
   SherdSet.of_items(choices, choice => choice != no_bid)
@@ -86,7 +88,7 @@ fn propose(
   })
 
   var outbox = Outbox<Proposal>.new(layout)
-  outbox.fill(layout, proposals.size, i => proposals[i], proposal => proposal.to)
+  outbox.fill(layout, proposals, proposal => proposal.to)
   outbox
 }
 
@@ -100,38 +102,11 @@ fn accept(
 ) {
   hint.no_inline()
   warm_up(choices)
-  shares.each_batch(sent, share, batch => {
-    for proposal in batch {
-      winners.add_if(layout.index_of(proposal.to), is_welcome(layout, proposal, choices))
-    }
+  shares.each_item(sent, share, proposal => {
+    winners.add_if(layout.index_of(proposal.to), is_welcome(layout, proposal, choices))
   })
 }
 
 inline fn is_welcome(layout: Layout, proposal: Proposal, choices: [Bid]) -> Bool {
   other_of(choices[layout.index_of(proposal.to)]) == proposal.from
-}
-
-// Returns the joins that were dealt to a share, and whose sherds are both still single.
-pub fn still_open(dealt: [Outbox<Join>], share: Int, paired: SherdSet) -> List<Join> {
-  hint.no_inline()
-  var open = List<Join>(), kept = List<Join>()
-  shares.each_batch(dealt, share, batch => {
-    kept.grow_to(batch.size, Join { a: 0, b: 0, score: 0 })
-    var half_open = 0
-    for join in batch {
-      kept[half_open] = join
-      half_open += Int(not paired.has(join.a))
-    }
-
-    var count = 0
-    for i in 0..half_open {
-      join = kept[i]
-      kept[count] = join
-      count += Int(not paired.has(join.b))
-    }
-
-    open.extend(kept[..count])
-  })
-
-  open
 }

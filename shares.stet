@@ -24,6 +24,8 @@ pub fn Layout.share_count(self) -> Int { @sherd_count.ceil_div(@share_size()) }
 
 pub inline fn Layout.share_of(self, sherd: Sherd) -> Int { Int(sherd) >> @share_bits }
 
+pub inline fn Layout.same_share(self, x: Sherd, y: Sherd) -> Bool { @share_of(x ^ y) == 0 }
+
 // Returns a sherd's position within its share.
 pub inline fn Layout.index_of(self, sherd: Sherd) -> u32 { sherd & u32(@share_size() - 1) }
 
@@ -47,47 +49,63 @@ pub fn Outbox.all(self) -> [T] { @items }
 
 pub fn Outbox.batch_for(self, share: Int) -> [T] { @items[@bounds[share]..@bounds[share + 1]] }
 
-// Replaces the contents with `item(i)` for each `i` in `0..count`, sorted by the addressee's share.
-pub inline fn Outbox.fill(
+// Replaces the contents with `items`, sorted by the addressee's share.
+pub inline fn Outbox.fill(edit self, layout: Layout, items: [T], addressee: fn(T) -> Sherd) {
+  @fill_with_copies(layout, items, addressee, _ => none)
+}
+
+// The same, but if an item has a `second_copy`, that's sent too.
+pub inline fn Outbox.fill_with_copies(
   edit self,
   layout: Layout,
-  count: Size,
-  item: fn(Int) -> T,
+  items: [T],
   addressee: fn(T) -> Sherd,
+  second_copy: fn(T) -> T?,
 ) {
-  @bounds.fill(0)
-  for i in 0..count { @bounds[layout.share_of(addressee(item(i)))] += 1 }
+  edit bounds = @bounds[..]
+  bounds.fill(0)
+  for item in items {
+    bounds[layout.share_of(addressee(item))] += 1
+    if second_copy(item) is some(second) { bounds[layout.share_of(addressee(second))] += 1 }
+  }
 
   // Each bound starts at the end of its batch, and moves back as the batch is filled.
-  for share in 1..@bounds.size { @bounds[share] += @bounds[share - 1] }
+  for share in 1..bounds.size { bounds[share] += bounds[share - 1] }
 
-  @items.truncate(count)
-  if count > 0 { @items.grow_to(count, item(0)) }
-  for i in 0..count {
-    next = item(i)
-    edit bound = @bounds[layout.share_of(addressee(next))]
-    bound -= 1
-    @items[bound] = next
+  count = bounds[bounds.size - 1]
+  @items.clear()
+  @items.reserve_exact(count)
+  if count > 0 { @items.grow_to(count, items[0]) }
+  edit slots = @items[..]
+  for item in items {
+    post(edit slots, edit bounds[layout.share_of(addressee(item))], item)
+    if second_copy(item) is some(second) {
+      post(edit slots, edit bounds[layout.share_of(addressee(second))], second)
+    }
   }
 }
 
-// Visits the batch that each sender has for one share.
-pub inline fn each_batch<T: Plain>(outboxes: [Outbox<T>], share: Int, visit: fn([T])) {
-  for i, outbox in outboxes {
-    // The batches lie far apart, so the processor can't tell which one comes next.
-    if outboxes.get(i + 4) is some(later) { later.bounds.prefetch(share) }
-    if outboxes.get(i + 2) is some(later) {
-      batch = later.batch_for(share)
-      for at in 0..min(batch.size, 256) by 5 { batch.prefetch(at) }
-    }
+inline fn post<T: Plain>(edit slots: [T], edit bound: Int, item: T) {
+  bound -= 1
+  slots[bound] = item
+}
 
-    visit(outbox.batch_for(share))
+// Visits each item that the senders have for one share.
+pub inline fn each_item<T: Plain>(outboxes: [Outbox<T>], share: Int, visit: fn(T)) {
+  for sender, outbox in outboxes {
+    // The batches lie far apart, so the processor can't tell which one comes next.
+    if outboxes.get(sender + 4) is some(later) { later.bounds.prefetch(share) }
+    next_batch = outboxes[min(sender + 1, outboxes.size - 1)].batch_for(share)
+    for i, item in outbox.batch_for(share) {
+      next_batch.prefetch(i)
+      visit(item)
+    }
   }
 }
 
 // Returns all that the senders have for one share.
 pub fn gather<T: Plain>(outboxes: [Outbox<T>], share: Int) -> List<T> {
   var items = List<T>()
-  each_batch(outboxes, share, batch => items.extend(batch))
+  each_item(outboxes, share, item => items.push(item))
   items
 }

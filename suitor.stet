@@ -45,7 +45,7 @@ pub fn final_offers(
     dealt = candidates.deal(layout, joins, tier, paired)
     opening.pair_first_choices(layout, dealt, edit offers, edit paired)
     var suitors = parallel.filled_by(layout.share_count(), share => {
-      Suitors.new(layout, share, opening.still_open(dealt, share, paired))
+      Suitors.new(layout, share, candidates.still_open(layout, dealt, share, paired))
     })
 
     court(layout, edit suitors, edit offers, solo_limit)
@@ -76,7 +76,7 @@ fn court(layout: Layout, edit suitors: [Suitors], edit offers: [Bid], solo_limit
   // Everybody starts out free, as if just rejected.
   var rejections = parallel.map(suitors, own => {
     var outbox = Outbox<Sherd>.new(layout)
-    outbox.fill(layout, own.candidates.sherds.size, i => own.candidates.sherds[i], sherd => sherd)
+    outbox.fill(layout, own.candidates.sherds, sherd => sherd)
     outbox
   })
 
@@ -93,7 +93,7 @@ fn court(layout: Layout, edit suitors: [Suitors], edit offers: [Bid], solo_limit
         receive(layout, sender.proposals.batch_for(share), edit own, edit losers)
       }
 
-      rejections[share].fill(layout, losers.size, i => losers[i], sherd => sherd)
+      rejections[share].fill(layout, losers, sherd => sherd)
     })
   }
 
@@ -130,7 +130,7 @@ fn Suitors.propose(edit self, layout: Layout, take free: List<Sherd>, offers: [B
     }
   }
 
-  @proposals.fill(layout, proposals.size, i => proposals[i], proposal => proposal.to)
+  @proposals.fill(layout, proposals, proposal => proposal.to)
 }
 
 // Considers a batch of proposals to one share, and adds whoever is refused or displaced to

@@ -25,7 +25,11 @@ test "any timing gives the greedy method's pairs" (seed: Int) {
   dealt = candidates.deal(layout, graph.joins, tiers.all_joins, SherdSet.new(graph.sherd_count))
   var suitors = List.filled_by(
     layout.share_count(),
-    share => Suitors.new(layout, share, shares.gather(dealt, share)),
+    share => Suitors.new(
+      layout,
+      share,
+      candidates.still_open(layout, dealt, share, SherdSet.new(graph.sherd_count)),
+    ),
   )
   var free = suitors.flat_map(own => own.candidates.sherds), in_transit = List<Proposal>()
   var offers = List.filled(graph.sherd_count, no_bid), last_seen = copy offers

@@ -78,7 +78,7 @@ inline fn Tier.has(self, join: Join) -> Bool { level_of(join) -% @lowest <= @hig
 const block_size = 1024
 
 // How many joins ahead to start fetching.
-const prefetch_distance = 256
+const prefetch_distance = 1024
 
 // Returns the joins of this tier that are still open. Nobody is paired before the first tier.
 pub simd fn Tier.open_joins(self, joins: [Join], paired: SherdSet) -> List<Join> {
