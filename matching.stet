@@ -1,6 +1,6 @@
 // The matcher's answer.
 import parallel
-import ./ranking { Bid, Join, Sherd, no_bid, other_of, score_of }
+import ./ranking { Bid, Join, Sherd, no_bid, nobody, other_of, score_of }
 
 // Says which sherd is paired with which.
 pub type Matching { offers: List<Bid> }
@@ -39,14 +39,48 @@ pub fn Matching.partner(self, sherd: Int) -> Sherd? {
 
 // Returns each pair once, with its lower sherd as `a`, in the order of `a`.
 pub fn Matching.pairs(self) -> List<Join> {
-  var pairs = List<Join>()
-  for sherd, offer in @offers {
-    if offer != no_bid and sherd < other_of(offer) {
-      pairs.push(Join { a: u32(sherd), b: other_of(offer), score: score_of(offer) })
-    }
-  }
+  part_count = @offers.size.ceil_div(part_size)
+  counts = parallel.filled_by(part_count, part => {
+    count_pairs(@offers.chunk_up_to(part, part_size), part * part_size)
+  })
+
+  var bounds: List<Int> = [0]
+  for part, count in counts { bounds.push(bounds[part] + count) }
+
+  var pairs = parallel.filled_by(bounds[part_count], _ => Join { a: 0, b: 0, score: 0 })
+  parallel.parts(edit pairs, bounds, (part, edit own) => {
+    list_pairs(@offers.chunk_up_to(part, part_size), part * part_size, edit own)
+  })
 
   pairs
+}
+
+// How many sherds' pairs a thread lists at a time.
+const part_size = 1 << 15
+
+// Whether a sherd is the lower one of a pair.
+inline fn leads_a_pair(sherd: Sherd, offer: Bid) -> Bool {
+  (offer != no_bid) & (sherd < other_of(offer))
+}
+
+// `offers` are those of the sherds from `first` on.
+simd fn count_pairs(offers: [Bid], first: Size) -> Int {
+  require first + offers.size <= nobody
+
+  var count = 0
+  for i, offer in offers { count += Int(leads_a_pair(u32(first + i), offer)) }
+  count
+}
+
+fn list_pairs(offers: [Bid], first: Size, edit pairs: [Join]) {
+  // No branch could guess who leads a pair, so each sherd is stored, and only counted if it does.
+  var count = 0
+  for i, offer in offers {
+    if count == pairs.size { return }
+    sherd = u32(first + i)
+    pairs[count] = Join { a: sherd, b: other_of(offer), score: score_of(offer) }
+    count += Int(leads_a_pair(sherd, offer))
+  }
 }
 
 pub proof fn partners_are_mutual(matching: Matching, sherd: Int, other: Sherd) {
