@@ -4,20 +4,23 @@ import parallel
 import ./ranking { Bid, Join, Sherd, bid, no_bid }
 import ./shares { Layout, Outbox }
 import ./sherd_set { Numbering, SherdSet }
-import ./tiers { Tier }
 
 // A dealer takes at least this many joins, unless there are more shares than that makes dealers.
 const least_hand = 1 << 16
 const most_dealers = 256
 
-// Deals a tier's open joins out to the shares at both their ends, so that no thread has to write to
-// another's rows. In each copy, `a` is the sherd that it was sent to. A join within one share is
-// sent only once.
-pub fn deal(layout: Layout, joins: [Join], tier: Tier, paired: SherdSet) -> List<Outbox<Join>> {
-  dealer_count = max(layout.share_count(), min(joins.size / least_hand, most_dealers))
+// Deals out the joins that `select` picks to the shares at both their ends, so that no thread has
+// to write to another's rows. In each copy, `a` is the sherd that it was sent to. A join within one
+// share is sent only once.
+pub fn deal<E>(
+  layout: Layout,
+  joins: [Join],
+  select: pure fn([Join]) -> List<Join> fails E,
+) -> List<Outbox<Join>> fails E {
+  dealer_count = max(layout.share_count(), (joins.size / least_hand).clamp(1, most_dealers))
   parallel.filled_by(dealer_count, dealer => {
     hand = joins[joins.size * dealer / dealer_count..joins.size * (dealer + 1) / dealer_count]
-    open = tier.open_joins(hand, paired)
+    open = select(hand)
     var outbox = Outbox<Join>.new(layout)
     outbox.fill_with_copies(
       layout,

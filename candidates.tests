@@ -14,7 +14,7 @@ test "a join is a candidate of both its sherds, and the best comes first" {
   ]
 
   layout = Layout { sherd_count: 4, share_bits: 1 }
-  dealt = deal(layout, joins, tiers.all_joins, SherdSet.new(4))
+  dealt = deal(layout, joins, hand => hand.list())
   var by_share = List.filled_by(
     2,
     share => Candidates.new(layout, share, still_open(layout, dealt, share, SherdSet.new(4))),

@@ -44,16 +44,21 @@ BadJoin is Shown {
 // their lower sherd and then their higher one, lowest first. The joins can be in any order, and two
 // sherds can have several between them.
 pub fn pair_up(sherd_count: SherdCount, joins: [Join]) -> Matching fails BadJoin {
-  claim succeeds == every join in joins { is_sensible(sherd_count, join) }
+  tested claim succeeds == every join in joins { is_sensible(sherd_count, join) }
   claim if fails BadJoin.unknown_sherd(at) { is_first_bad(sherd_count, joins, at) }
   claim if fails BadJoin.joined_to_itself(at) { is_first_bad(sherd_count, joins, at) }
 
   tested claim if succeeds { is_greedy(result.pairs(), joins) }
 
-  check_joins(sherd_count, joins)
-  matching.from_offers(suitor.final_offers(Layout.new(sherd_count), joins))
+  offers = suitor.final_offers(Layout.new(sherd_count), joins) catch _ {
+    check_joins(sherd_count, joins)
+    panic("the matcher refused a list that has no bad join")
+  }
+
+  matching.from_offers(offers)
 }
 
+// Fails with the first bad join.
 fn check_joins(sherd_count: SherdCount, joins: [Join]) fails BadJoin {
   at = parallel.find_where(joins, join => max(join.a, join.b) >= sherd_count or join.a == join.b)
     else return

@@ -31,6 +31,20 @@ test "the first bad join is pointed out" {
   expect "{BadJoin.joined_to_itself(0)}" == "join 0 joins a sherd to itself"
 }
 
+test "a bad join is found anywhere in a long list, however low its score" {
+  var joins = List.filled_by(5000, i => join(i % 99, 99, i + 1))
+  at = each(0, 63, 64, 2500, 4991, 4992, 4999)
+  joins[at] = each(join(100, 0, 0), join(0, 0xffff_ffff, 0))
+  expect pair_up(100, joins) fails :unknown_sherd(at)
+  joins[at] = join(7, 7, 0)
+  expect pair_up(100, joins) fails :joined_to_itself(at)
+}
+
+test "a bad list is refused, however few or many sherds there are" {
+  expect pair_up(0, [join(0, 1, 1)]) fails :unknown_sherd(0)
+  expect pair_up(0xffff_ffff, [join(0, 1, 1), join(0xffff_ffff, 0, 1)]) fails :unknown_sherd(1)
+}
+
 // Each of the six possible joins is missing, or has one of three scores.
 test "every graph of four sherds gets the greedy method's pairs" {
   for code in 0..1 << 12 {

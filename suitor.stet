@@ -31,30 +31,46 @@ inline fn Proposal.offer(self) -> Bid { bid(@score, @from) }
 // The side of a share that makes proposals.
 type Suitors { candidates: Candidates, proposals: Outbox<Proposal> }
 
-// Returns the offer that each sherd ends up with.
+// Returns the offer that each sherd ends up with, unless some join makes no sense.
 pub fn final_offers(
   layout: Layout,
   joins: [Join],
   solo_limit: Size = default_solo_limit,
   least_tier: Size = tiers.default_least_tier,
-) -> List<Bid> {
+) -> List<Bid> fails tiers.Senseless {
+  // A bad list is refused before any memory is set aside for the sherds.
+  var planner = tiers.Planner.new(layout.sherd_count, joins, least_tier)
+  first = planner.first()
+  var dealt =
+    candidates.deal(layout, joins, hand => first.checked_joins(hand, u32(layout.sherd_count)))
+
   var offers = parallel.filled_by(layout.sherd_count, _ => no_bid)
   var paired = SherdSet.new(layout.sherd_count)
-  var planner = tiers.Planner.new(layout.sherd_count, joins, least_tier)
-  while planner.next(paired) is some(tier) {
-    dealt = candidates.deal(layout, joins, tier, paired)
-    opening.pair_first_choices(layout, dealt, edit offers, edit paired)
-    var suitors = parallel.filled_by(layout.share_count(), share => {
-      Suitors.new(layout, share, candidates.still_open(layout, dealt, share, paired))
-    })
-
-    court(layout, edit suitors, edit offers, solo_limit)
-    winners =
-      parallel.filled_by(suitors.size, share => suitors[share].winners(layout, share, offers))
-    for share, members in winners { paired.add_share(layout.first_of(share), members) }
+  loop {
+    match_tier(layout, edit dealt, edit offers, edit paired, solo_limit)
+    tier = planner.next(paired) else return offers
+    dealt = candidates.deal(layout, joins, hand => tier.open_joins(hand, paired))
   }
+}
 
-  offers
+// Runs the suitor algorithm on the joins that were dealt, and adds those that it pairs to `paired`.
+// It empties `dealt` as soon as it can, to free the memory.
+fn match_tier(
+  layout: Layout,
+  edit dealt: List<Outbox<Join>>,
+  edit offers: [Bid],
+  edit paired: SherdSet,
+  solo_limit: Size,
+) {
+  opening.pair_first_choices(layout, dealt, edit offers, edit paired)
+  var suitors = parallel.filled_by(layout.share_count(), share => {
+    Suitors.new(layout, share, candidates.still_open(layout, dealt, share, paired))
+  })
+
+  dealt.clear()
+  court(layout, edit suitors, edit offers, solo_limit)
+  winners = parallel.filled_by(suitors.size, share => suitors[share].winners(layout, share, offers))
+  for share, members in winners { paired.add_share(layout.first_of(share), members) }
 }
 
 fn Suitors.new(layout: Layout, share: Int, ends: [Join]) -> Suitors {

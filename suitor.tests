@@ -22,7 +22,7 @@ test "any timing gives the greedy method's pairs" (seed: Int) {
   graph = random_graph(edit rng, 40)
   layout = Layout { sherd_count: graph.sherd_count, share_bits: rng.below(5) }
 
-  dealt = candidates.deal(layout, graph.joins, tiers.all_joins, SherdSet.new(graph.sherd_count))
+  dealt = candidates.deal(layout, graph.joins, hand => hand.list())
   var suitors = List.filled_by(
     layout.share_count(),
     share => Suitors.new(

@@ -13,6 +13,8 @@ pub const default_least_tier = 4096
 // Each tier takes a pass through all the joins, so there mustn't be too many.
 const most_tiers = 32
 
+const largest_sample = 2048
+
 // A join's place in the ranking, apart from its higher sherd. Higher is better.
 type Level = u64
 
@@ -21,7 +23,7 @@ inline fn level_of(join: Join) -> Level { bid(join.score, min(join.a, join.b)) }
 // The joins whose levels are in this range, which includes both ends.
 pub data Tier { lowest: Level, highest: Level } where lowest <= highest
 
-pub const all_joins = Tier { lowest: 0, highest: u64.max_value() }
+const all_joins = Tier { lowest: 0, highest: u64.max_value() }
 
 // Chooses the tiers by a sample of the joins. A misleading sample can cost time, but never changes
 // the answer, since the tiers always cover every level once, in order.
@@ -29,89 +31,114 @@ pub type Planner {
   sherd_count: Size,
   join_count: Size,
   least_tier: Size,
-  sample: List<Join>,       // best first
-  left: Tier? = all_joins,  // what hasn't been let in yet
+  sample: List<Join>,  // best first, and only those that may still be let in
+  step: Size,          // how many joins each one in the sample stands for
+  left: Tier? = none,  // what comes after the tiers that have been returned
 }
 
 pub fn Planner.new(sherd_count: Size, joins: [Join], least_tier: Size) -> Planner {
-  size = if joins.size <= least_tier {
-    0
-  } else {
-    min(joins.size, min(64 + joins.size / 1024, 2048))
-  }
+  step = max(1, joins.size / min(64 + joins.size / 1024, largest_sample))
+  size = if joins.size <= least_tier { 0 } else { joins.size / step }
 
   // Lists of joins often repeat a pattern, which even steps could keep time with.
   var sample = List.filled_by(size, i => {
-    step = joins.size / size
     joins[i * step + Int((u64(i) *% 0x9e37_79b9_7f4a_7c15).mul_high(u64(step)))]
   })
 
   sample.sort_with((x, y) => level_of(x) > level_of(y))
-  Planner { sherd_count, join_count: joins.size, least_tier, sample }
+  Planner { sherd_count, join_count: joins.size, least_tier, sample, step }
 }
+
+// Returns the first tier. The joins needn't have been checked yet.
+pub fn Planner.first(edit self) -> Tier { @split_off(all_joins, singles: @sherd_count) }
 
 // Returns the next tier, or none after the last.
 pub fn Planner.next(edit self, paired: SherdSet) -> Tier? {
   left = try @left.take()
-  open = @sample.filter(join => level_of(join) <= left.highest and is_open(join, paired))
-  if open.is_empty() { return left }
+  @sample.retain(join => level_of(join) <= left.highest and is_open(join, paired))
+  @split_off(left, singles: @sherd_count - paired.size())
+}
 
+// Returns the top of what's `left`, and keeps the rest for later.
+fn Planner.split_off(edit self, left: Tier, singles: Int) -> Tier {
   // Larger tiers have more joins that lose, and smaller ones take more passes.
-  singles = @sherd_count - paired.size()
   wanted = max(singles / 2, max(@join_count / most_tiers, @least_tier))
-  sampled = max(1, (wanted * @sample.size).ceil_div(@join_count))
-  if 2 * open.size <= 3 * sampled { return left }
+  sampled = max(1, wanted.ceil_div(@step))
+  if 2 * @sample.size <= 3 * sampled { return left }
 
-  lowest = level_of(open[sampled - 1])
+  lowest = level_of(@sample[sampled - 1])
   if lowest > 0 { @left = Tier { lowest: 0, highest: lowest - 1 } }
   Tier { lowest, highest: left.highest }
 }
 
 // Whether both of a join's sherds are still single.
-pub inline fn is_open(join: Join, paired: SherdSet) -> Bool {
+inline fn is_open(join: Join, paired: SherdSet) -> Bool {
   not (paired.has(join.a) | paired.has(join.b))
 }
 
 inline fn Tier.has(self, join: Join) -> Bool { level_of(join) -% @lowest <= @highest - @lowest }
 
-// The joins are sifted in blocks that stay in the fastest cache.
-const block_size = 1024
-
 // How many joins ahead to start fetching.
 const prefetch_distance = 1024
 
-// Returns the joins of this tier that are still open. Nobody is paired before the first tier.
+// Visits this tier's members among the 64 joins from `at` on, which are tested all at once.
+inline fn Tier.each_in_group(self, joins: [Join], at: Size, visit: fn(Join)) {
+  for line in 0..12 { joins.prefetch(at + prefetch_distance + line * 16 / 3) }
+  group = joins[at..at + 64]
+  var inside = masks.bitmask_x64(k => @has(group[k]))
+  while inside != 0 {
+    visit(group[masks.first_set_bit(inside)])
+    inside = masks.clear_first_set_bit(inside)
+  }
+}
+
+// Some join names a sherd that isn't in the collection, or the same sherd twice.
+pub data Senseless {}
+
+inline fn is_senseless(join: Join, sherd_count: u32) -> Bool {
+  (max(join.a, join.b) >= sherd_count) | (join.a == join.b)
+}
+
+// Returns the joins of the first tier. It checks all of the joins as it goes, which saves a pass.
+pub simd fn Tier.checked_joins(self, joins: [Join], sherd_count: u32) -> List<Join>
+    fails Senseless {
+  var members = List<Join>(), at: Size = 0
+  while at + 64 <= joins.size {
+    group = joins[at..at + 64]
+    if masks.bitmask_x64(k => is_senseless(group[k], sherd_count)) != 0 { fail Senseless {} }
+    @each_in_group(joins, at, join => members.push(join))
+    at += 64
+  }
+
+  for join in joins[at..] {
+    if is_senseless(join, sherd_count) { fail Senseless {} }
+    if @has(join) { members.push(join) }
+  }
+
+  members
+}
+
+// Later tiers are sifted in blocks that stay in the fastest cache.
+const block_size = 1024
+
+// Returns the joins of this tier that are still open.
 pub simd fn Tier.open_joins(self, joins: [Join], paired: SherdSet) -> List<Join> {
-  is_first = @highest == all_joins.highest
   var open = List<Join>(), kept = [Join { a: 0, b: 0, score: 0 }; block_size], at: Size = 0
   while at + block_size <= joins.size {
-    block = joins[at..at + block_size]
-
     // No branch could guess these tests, so each join is stored, and only counted if it passes.
-    var count = 0
-    for start in 0..block_size by 64 {
-      for line in 0..12 {
-        joins.prefetch(at + start + prefetch_distance + line * 16 / 3)
-      }
-
-      group = block[start..start + 64]
-      var inside = masks.bitmask_x64(k => @has(group[k]))
-      while inside != 0 {
-        join = group[masks.first_set_bit(inside)]
-        inside = masks.clear_first_set_bit(inside)
-        kept[count] = join
-        count += Int(is_first or not paired.has(join.a))
-      }
+    var half_open = 0
+    for start in at..at + block_size by 64 {
+      @each_in_group(joins, start, join => {
+        kept[half_open] = join
+        half_open += Int(not paired.has(join.a))
+      })
     }
 
-    if not is_first {
-      half_open = count
-      count = 0
-      for i in 0..half_open {
-        join = kept[i]
-        kept[count] = join
-        count += Int(not paired.has(join.b))
-      }
+    var count = 0
+    for i in 0..half_open {
+      join = kept[i]
+      kept[count] = join
+      count += Int(not paired.has(join.b))
     }
 
     open.extend(kept[..count])

@@ -9,7 +9,7 @@ test "the tiers cover every level once, from the best down" (seed: Int) {
   var rng = random.new(seed)
   graph = random_graph(edit rng, 200)
   var planner = Planner.new(graph.sherd_count, graph.joins, least_tier: 0)
-  var paired = SherdSet.new(graph.sherd_count), tiers = List<Tier>()
+  var paired = SherdSet.new(graph.sherd_count), tiers: List<Tier> = [planner.first()]
   while planner.next(paired) is some(tier) {
     tiers.push(tier)
     if rng.chance(0.5) { pair_some(edit rng, graph.sherd_count, edit paired) }
@@ -21,7 +21,8 @@ test "the tiers cover every level once, from the best down" (seed: Int) {
 
 test "equal scores are split into tiers too, but never too many" {
   joins = List.filled_by(5000, i => Join { a: u32(i % 100), b: 100, score: 7 })
-  var planner = Planner.new(101, joins, least_tier: 0), count = 0
+  var planner = Planner.new(101, joins, least_tier: 0), count = 1
+  _ = planner.first()
   while planner.next(SherdSet.new(101)) is not none { count += 1 }
   expect 10 < count <= most_tiers
 }
@@ -30,14 +31,18 @@ test "a tier lets in just its open joins, from a list of several blocks" (seed: 
   var rng = random.new(seed)
   joins = List.filled_by(rng.below(3 * block_size), _ => {
     Join {
-      a: u32(rng.below(40)),
-      b: u32(rng.below(40)),
+      a: u32(2 * rng.below(20)),
+      b: u32(2 * rng.below(20) + 1),
       score: u32([0, 1, 0xffff_ffff][rng.below(3)]),
     }
   })
 
   var planner = Planner.new(40, joins, least_tier: joins.size / 4), paired = SherdSet.new(40)
+  first = planner.first()
+  expect first.checked_joins(joins, 40) == joins.filter(join => level_of(join) >= first.lowest)
+
   while planner.next(paired) is some(tier) {
+    pair_some(edit rng, 40, edit paired)
     expected = joins.filter(join => {
       tier.lowest <= level_of(join) <= tier.highest
         and not paired.has(join.a)
@@ -45,6 +50,5 @@ test "a tier lets in just its open joins, from a list of several blocks" (seed: 
     })
 
     expect tier.open_joins(joins, paired) == expected
-    pair_some(edit rng, 40, edit paired)
   }
 }
