@@ -104,12 +104,15 @@ pub fn Candidates.new(layout: Layout, share: Int, ends: [Join]) -> Candidates {
   for join in ends {
     edit position = next[rows.of(layout.index_of(join.a))]
     position -= 1
-    bids[position] = bid(join.score, join.b)
+
+    // This is enough to sort a row of one or two, as nearly all are, and it takes no branch.
+    (newest, best) = (bid(join.score, join.b), bids[position + 1])
+    (bids[position], bids[position + 1]) = (max(newest, best), min(newest, best))
   }
 
   for row, start in next {
     end = if row + 1 < next.size { next[row + 1] } else { size }
-    sort_best_first(edit bids[start..end - 1])
+    if end - 1 - start > 2 { sort_best_first(edit bids[start..end - 1]) }
   }
 
   Candidates { sherds, rows, bids, next }
@@ -117,7 +120,9 @@ pub fn Candidates.new(layout: Layout, share: Int, ends: [Join]) -> Candidates {
 
 // Most rows are short, and a usual sort would spend its time on branches that it guessed wrong.
 inline fn sort_best_first(edit row: [Bid]) {
-  if row.size <= 8 {
+  if row.size <= 4 {
+    sort_short<4>(edit row)
+  } else if row.size <= 8 {
     sort_short<8>(edit row)
   } else if row.size <= 16 {
     sort_short<16>(edit row)
@@ -154,4 +159,12 @@ pub inline fn Candidates.take_best(edit self, index: u32) -> Bid? {
   if best == no_bid { return none }
   position += 1
   best
+}
+
+// Visits each sherd with its best candidate, which then counts as tried. None may have been yet.
+pub inline fn Candidates.take_each_best(edit self, visit: fn(Sherd, Bid)) {
+  for row, sherd in @sherds {
+    visit(sherd, @bids[@next[row]])
+    @next[row] += 1
+  }
 }

@@ -22,9 +22,13 @@ import ./tiers
 const default_solo_limit = 2048
 
 // How many items ahead a loop starts to fetch memory that it will read at random.
-const prefetch_distance = 16
+const prefetch_distance = 24
 
 data Proposal { to: Sherd, from: Sherd, score: u32 }
+
+inline fn Proposal.new(suitor: Sherd, wanted: Bid) -> Proposal {
+  Proposal { to: other_of(wanted), from: suitor, score: score_of(wanted) }
+}
 
 inline fn Proposal.offer(self) -> Bid { bid(@score, @from) }
 
@@ -80,8 +84,9 @@ fn Suitors.new(layout: Layout, share: Int, ends: [Join]) -> Suitors {
 // Returns those of the share's suitors that have ended up with a partner.
 fn Suitors.winners(self, layout: Layout, share: Int, offers: [Bid]) -> SherdSet {
   var winners = SherdSet.new(layout.size_of(share))
-  for sherd in @candidates.sherds {
-    if offers[sherd] != no_bid { winners.add(layout.index_of(sherd)) }
+  for i, sherd in @candidates.sherds {
+    if @candidates.sherds.get(i + prefetch_distance) is some(later) { offers.prefetch(later) }
+    winners.add_if(layout.index_of(sherd), offers[sherd] != no_bid)
   }
 
   winners
@@ -89,33 +94,43 @@ fn Suitors.winners(self, layout: Layout, share: Int, offers: [Bid]) -> SherdSet 
 
 // Has the suitors propose until none of them has a proposal left to make.
 fn court(layout: Layout, edit suitors: [Suitors], edit offers: [Bid], solo_limit: Size) {
-  // Everybody starts out free, as if just rejected.
-  var rejections = parallel.map(suitors, own => {
-    var outbox = Outbox<Sherd>.new(layout)
-    outbox.fill(layout, own.candidates.sherds, sherd => sherd)
-    outbox
-  })
+  if suitors.sum(own => own.candidates.sherds.size) <= solo_limit {
+    follow_chains(layout, suitors.flat_map(own => own.candidates.sherds), edit suitors, edit offers)
+    return
+  }
+
+  suitors.parallel_each((_, edit own) => own.propose_first(layout))
 
   share_size = layout.share_size()
-  while rejections.sum(outbox => outbox.size()) > solo_limit {
+  var rejections = List.filled(layout.share_count(), Outbox<Sherd>.new(layout))
+  loop {
+    parallel.each_index(layout.share_count(), share => {
+      edit own = offers.chunk_up_to(share, share_size)
+      var arrived = List<Proposal>()
+      for sender in suitors { arrived.extend(sender.proposals.batch_for(share)) }
+      rejections[share].fill(layout, receive(layout, arrived, edit own), sherd => sherd)
+    })
+
+    if rejections.sum(outbox => outbox.size()) <= solo_limit { break }
     suitors.parallel_each((share, edit own) => {
       own.propose(layout, shares.gather(rejections, share), offers)
     })
-
-    parallel.each_index(layout.share_count(), share => {
-      edit own = offers.chunk_up_to(share, share_size)
-      var losers = List<Sherd>()
-      for sender in suitors {
-        receive(layout, sender.proposals.batch_for(share), edit own, edit losers)
-      }
-
-      rejections[share].fill(layout, losers, sherd => sherd)
-    })
   }
 
-  for outbox in rejections {
-    for suitor in outbox.all() { follow_chain(layout, suitor, edit suitors, edit offers) }
-  }
+  follow_chains(
+    layout,
+    rejections.flat_map(outbox => outbox.all().list()),
+    edit suitors,
+    edit offers,
+  )
+}
+
+// Posts every suitor's proposal to its best candidate. None of those holds an offer yet.
+fn Suitors.propose_first(edit self, layout: Layout) {
+  var proposals = List<Proposal>()
+  proposals.reserve(@candidates.sherds.size)
+  @candidates.take_each_best((suitor, wanted) => proposals.push(Proposal.new(suitor, wanted)))
+  @proposals.fill(layout, proposals, proposal => proposal.to)
 }
 
 // Finds each free suitor's best partner whose offer it can beat, and posts those proposals. A
@@ -136,7 +151,7 @@ fn Suitors.propose(edit self, layout: Layout, take free: List<Sherd>, offers: [B
       }
 
       wanted = @candidates.take_best(layout.index_of(suitor)) else continue
-      hopes.push(Proposal { to: other_of(wanted), from: suitor, score: score_of(wanted) })
+      hopes.push(Proposal.new(suitor, wanted))
     }
 
     free.clear()
@@ -149,22 +164,33 @@ fn Suitors.propose(edit self, layout: Layout, take free: List<Sherd>, offers: [B
   @proposals.fill(layout, proposals, proposal => proposal.to)
 }
 
-// Considers a batch of proposals to one share, and adds whoever is refused or displaced to
-// `losers`.
-fn receive(layout: Layout, batch: [Proposal], edit own_offers: [Bid], edit losers: List<Sherd>) {
-  for proposal in batch {
+// Considers a batch of proposals to one share, and returns whoever is refused or displaced.
+fn receive(layout: Layout, batch: [Proposal], edit own_offers: [Bid]) -> List<Sherd> {
+  var losers = List.filled(batch.size, nobody), count = 0
+  for i, proposal in batch {
+    if batch.get(i + prefetch_distance) is some(later) {
+      own_offers.prefetch(layout.index_of(later.to))
+    }
+
     loser = consider(edit own_offers[layout.index_of(proposal.to)], proposal.offer())
-    if loser != nobody { losers.push(loser) }
+    losers[count] = loser
+    count += Int(loser != nobody)
   }
+
+  losers.truncate(count)
+  losers
 }
 
-// Has a sherd propose, then the one that it displaces, and so on until nobody is displaced.
-fn follow_chain(layout: Layout, first: Sherd, edit suitors: [Suitors], edit offers: [Bid]) {
-  var suitor = first
-  while suitor != nobody {
-    edit own = suitors[layout.share_of(suitor)]
-    wanted = own.candidates.take_best(layout.index_of(suitor)) else return
-    suitor = consider(edit offers[other_of(wanted)], bid(score_of(wanted), suitor))
+// Has each free suitor propose, then the one that it displaces, and so on until nobody is
+// displaced.
+fn follow_chains(layout: Layout, free: [Sherd], edit suitors: [Suitors], edit offers: [Bid]) {
+  for first in free {
+    var suitor = first
+    while suitor != nobody {
+      edit own = suitors[layout.share_of(suitor)]
+      wanted = own.candidates.take_best(layout.index_of(suitor)) else break
+      suitor = consider(edit offers[other_of(wanted)], bid(score_of(wanted), suitor))
+    }
   }
 }
 

@@ -43,7 +43,7 @@ test "any timing gives the greedy method's pairs" (seed: Int) {
       }
       1 => {
         batch = take_some(edit rng, edit in_transit, each => layout.share_of(each.to) == share)
-        receive(layout, batch, edit offers.chunk_up_to(share, layout.share_size()), edit free)
+        free.append(receive(layout, batch, edit offers.chunk_up_to(share, layout.share_size())))
       }
       else => {
         sherd = rng.below(graph.sherd_count)
