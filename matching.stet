@@ -1,10 +1,13 @@
 // The matcher's answer.
 import parallel
-import ./ranking { Bid, Join, Sherd, no_bid, nobody, other_of, score_of }
+import ./ranking { Bid, Join, Sherd, SherdCount, no_bid, nobody, other_of, score_of }
+import ./shares { Layout }
+import ./suitor
+import ./tiers { Senseless }
 
 // Says which sherd is paired with which.
 pub type Matching { offers: List<Bid> }
-  claim every sherd in 0..@offers.size { is_mutual(@offers, sherd) }
+  tested claim every sherd in 0..@offers.size { is_mutual(@offers, sherd) }
 
 Matching is Equal
 
@@ -19,11 +22,9 @@ fn is_mutual(offers: [Bid], sherd: Int) -> Bool {
     and score_of(returned) == score_of(offer)
 }
 
-// Panics unless the offers are mutual, which only a bug in the matcher could cause.
-pub fn from_offers(take offers: List<Bid>) -> Matching {
-  verdicts = parallel.filled_by(offers.size, sherd => is_mutual(offers, sherd))
-  if verdicts.has(false) { panic("the matcher ended with an offer that isn't mutual") }
-  Matching { offers }
+// Runs the matcher, whose final offers are mutual.
+pub fn find(sherd_count: SherdCount, joins: [Join]) -> Matching fails Senseless {
+  Matching { offers: suitor.final_offers(Layout.new(sherd_count), joins) }
 }
 
 pub fn Matching.sherd_count(self) -> Size { @offers.size }
@@ -32,7 +33,7 @@ pub fn Matching.sherd_count(self) -> Size { @offers.size }
 pub fn Matching.partner(self, sherd: Int) -> Sherd? {
   require 0 <= sherd < @sherd_count()
 
-  claim if result is some(other) { other != sherd and other < @sherd_count() }
+  tested claim if result is some(other) { other != sherd and other < @sherd_count() }
 
   if @offers[sherd] == no_bid { none } else { other_of(@offers[sherd]) }
 }
@@ -83,8 +84,10 @@ fn list_pairs(offers: [Bid], first: Size, edit pairs: [Join]) {
   }
 }
 
+// These two have to require what Matching claims, for as long as that's only tested.
 pub proof fn partners_are_mutual(matching: Matching, sherd: Int, other: Sherd) {
   require 0 <= sherd < matching.sherd_count(), matching.partner(sherd) == other
+  require is_mutual(matching.offers, sherd)
 
   claim matching.partner(other) is some(back) and back == sherd
 }
@@ -92,6 +95,7 @@ pub proof fn partners_are_mutual(matching: Matching, sherd: Int, other: Sherd) {
 pub proof fn no_sherd_has_two_partners(matching: Matching, x: Int, y: Int, other: Sherd) {
   require 0 <= x < matching.sherd_count(), 0 <= y < matching.sherd_count()
   require matching.partner(x) == other, matching.partner(y) == other
+  require is_mutual(matching.offers, x), is_mutual(matching.offers, y)
 
   claim x == y
 }

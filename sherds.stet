@@ -9,8 +9,6 @@ pub module
 import parallel
 import ./matching
 import ./ranking
-import ./shares { Layout }
-import ./suitor
 
 // Sherds are numbered from 0.
 pub type Sherd = ranking.Sherd
@@ -50,12 +48,10 @@ pub fn pair_up(sherd_count: SherdCount, joins: [Join]) -> Matching fails BadJoin
 
   tested claim if succeeds { is_greedy(result.pairs(), joins) }
 
-  offers = suitor.final_offers(Layout.new(sherd_count), joins) catch _ {
+  matching.find(sherd_count, joins) catch _ {
     check_joins(sherd_count, joins)
     panic("the matcher refused a list that has no bad join")
   }
-
-  matching.from_offers(offers)
 }
 
 // Fails with the first bad join.

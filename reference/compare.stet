@@ -1,11 +1,11 @@
 // What the scripts in test/ use to time the matcher and check its answer.
-import ../sherds { Join, SherdCount }
+import ../sherds { Join, Matching, SherdCount }
 import ./greedy
 
 // This catches work that has blown up, and leaves room for a slow and busy machine.
 const time_limit = 60s
 
-type Mismatch = wrong_pairs | too_slow
+type Mismatch = wrong_pairs | wrong_partners | too_slow
 
 pub type Expected { sherd_count: SherdCount, joins: [Join], pairs: List<Join> }
 
@@ -19,5 +19,14 @@ pub fn Expected.check(self, title: Str) {
   took = Clock.monotonic() - start
   Console.print("{title}: {@pairs.size.with_commas()} pairs in {took.ms()} ms")
   if matching.pairs() != @pairs { fail Mismatch.wrong_pairs }
+  if not has_partners_of(matching, @pairs) { fail Mismatch.wrong_partners }
   if took > time_limit { fail Mismatch.too_slow }
+}
+
+// Whether both sherds of each pair name the other, and every other sherd is single.
+fn has_partners_of(matching: Matching, pairs: [Join]) -> Bool {
+  var paired = 0
+  for sherd in 0..matching.sherd_count() { paired += Int(matching.partner(sherd) is not none) }
+  paired == 2 * pairs.size
+    and pairs.all(pair => matching.partner(pair.a) == pair.b and matching.partner(pair.b) == pair.a)
 }
