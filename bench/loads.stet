@@ -21,24 +21,30 @@ fn in_whole_percentages(take joins: List<Join>) -> List<Join> {
   joins
 }
 
-// Most candidates are within 300 numbers, half of the joins are listed from both ends, and one
+const reach = 300
+
+// Most candidates are within `reach`, over half of those joins are listed from both ends, and one
 // sherd in 50,000 is so plain that it has 4,000 candidates. There are about four joins to a sherd.
 fn numbered_by_find_spot(sherd_count: SherdCount) -> List<Join> {
   var rng = random.new(1), joins = List<Join>()
-  joins.reserve_exact(4 * sherd_count)
+  joins.reserve_exact(sherd_count * 41 / 10)
+
+  // A join's second listing waits here until its higher sherd's turn.
+  var waiting = List.filled(reach + 1, List<Join>())
   for a in 0..sherd_count {
+    joins.append(waiting[a % waiting.size].take())
     is_plain = a % 50_000 == 25_000
     for _ in 0..if is_plain { 4000 } else { rng.between(1, 4) } {
       is_far = is_plain or rng.below(20) == 0
-      b = if is_far { rng.below(sherd_count) } else { (a + rng.between(1, 300)) % sherd_count }
-      if a == b { continue }
+      b = if is_far { rng.below(sherd_count) } else { a + rng.between(1, reach) }
+      if b == a or b >= sherd_count { continue }
       score = u32(rng.below(1_000_000))
       joins.push(Join { a: u32(a), b: u32(b), score })
-      if rng.chance(0.55) { joins.push(Join { a: u32(b), b: u32(a), score }) }
+      if not is_far and rng.chance(0.6) {
+        waiting[b % waiting.size].push(Join { a: u32(b), b: u32(a), score })
+      }
     }
   }
 
-  // The two listings of a join then lie apart, each among its own sherd's.
-  joins.sort_by_int(join => Int(join.a))
   joins
 }
