@@ -4,7 +4,7 @@
 // joins then have a sherd that's already paired, and cost only a glance at a set. On ten million
 // sherds, that leaves about a fifth of the joins for the suitors to look at.
 import masks
-import ./ranking { Join, bid }
+import ./ranking { Join, bid, other_of, score_of }
 import ./sherd_set { SherdSet }
 
 // A tier with fewer joins than this wouldn't repay its fixed costs.
@@ -62,7 +62,7 @@ pub fn Planner.next(edit self, paired: SherdSet) -> Tier? {
 // Returns the top of what's `left`, and keeps the rest for later.
 fn Planner.split_off(edit self, left: Tier, singles: Int) -> Tier {
   // Larger tiers have more joins that lose, and smaller ones take more passes.
-  wanted = max(singles / 2, max(@join_count / most_tiers, @least_tier))
+  wanted = max(singles / 5 + @join_count / most_tiers, @least_tier)
   sampled = max(1, wanted.ceil_div(@step))
   if 2 * @sample.size <= 3 * sampled { return left }
 
@@ -76,7 +76,23 @@ inline fn is_open(join: Join, paired: SherdSet) -> Bool {
   not (paired.has(join.a) | paired.has(join.b))
 }
 
-inline fn Tier.has(self, join: Join) -> Bool { level_of(join) -% @lowest <= @highest - @lowest }
+// Compares levels a half at a time, since a vector holds twice as many halves.
+inline fn Tier.has(self, join: Join) -> Bool {
+  (score, lower) = (join.score, min(join.a, join.b))
+  (least, most) = (score_of(@lowest), score_of(@highest))
+  ((score > least) | ((score == least) & (lower <= other_of(@lowest))))
+    & ((score < most) | ((score == most) & (lower >= other_of(@highest))))
+}
+
+// Returns a bit for each of 64 joins. Testing them 16 at a time makes for shorter vector code.
+inline fn mask_of(group: [Join], passes: fn(Join) -> Bool) -> u64 {
+  require group.size == 64
+
+  u64(masks.bitmask_x16(k => passes(group[k])))
+    | (u64(masks.bitmask_x16(k => passes(group[k + 16]))) << 16)
+    | (u64(masks.bitmask_x16(k => passes(group[k + 32]))) << 32)
+    | (u64(masks.bitmask_x16(k => passes(group[k + 48]))) << 48)
+}
 
 // How many joins ahead to start fetching.
 const prefetch_distance = 1024
@@ -85,7 +101,7 @@ const prefetch_distance = 1024
 inline fn Tier.each_in_group(self, joins: [Join], at: Size, visit: fn(Join)) {
   for line in 0..12 { joins.prefetch(at + prefetch_distance + line * 16 / 3) }
   group = joins[at..at + 64]
-  var inside = masks.bitmask_x64(k => @has(group[k]))
+  var inside = mask_of(group, join => @has(join))
   while inside != 0 {
     visit(group[masks.first_set_bit(inside)])
     inside = masks.clear_first_set_bit(inside)
@@ -105,7 +121,7 @@ pub simd fn Tier.checked_joins(self, joins: [Join], sherd_count: u32) -> List<Jo
   var members = List<Join>(), at: Size = 0
   while at + 64 <= joins.size {
     group = joins[at..at + 64]
-    if masks.bitmask_x64(k => is_senseless(group[k], sherd_count)) != 0 { fail Senseless {} }
+    if mask_of(group, join => is_senseless(join, sherd_count)) != 0 { fail Senseless {} }
     @each_in_group(joins, at, join => members.push(join))
     at += 64
   }
