@@ -72,13 +72,17 @@ pub fn still_open(
 inline fn turned_around(join: Join) -> Join { Join { a: join.b, b: join.a, score: join.score } }
 
 // One share's candidates. Only the sherds that have some get a row of `bids`, which ends with
-// `no_bid`. `next[row]` is the position there of the best candidate that hasn't been tried yet.
+// `no_bid`.
 pub type Candidates {
   pub readonly sherds: List<Sherd>,  // whose row each is
   rows: Numbering,
   bids: List<Bid>,
-  next: List<Int>,
+  cursors: List<Cursor>,
 }
+
+// A row's best candidate that hasn't been tried yet, and its position in `bids`. With the copy, a
+// chain of displacements has one cache miss less to wait for at each link.
+data Cursor { best: Bid, position: Int }
 
 // `ends` has the joins whose `a` is in this share.
 pub fn Candidates.new(layout: Layout, share: Int, ends: [Join]) -> Candidates {
@@ -110,12 +114,14 @@ pub fn Candidates.new(layout: Layout, share: Int, ends: [Join]) -> Candidates {
     (bids[position], bids[position + 1]) = (max(newest, best), min(newest, best))
   }
 
-  for row, start in next {
+  cursors = List.filled_by(next.size, row => {
+    start = next[row]
     end = if row + 1 < next.size { next[row + 1] } else { size }
     if end - 1 - start > 2 { sort_best_first(edit bids[start..end - 1]) }
-  }
+    Cursor { best: bids[start], position: start }
+  })
 
-  Candidates { sherds, rows, bids, next }
+  Candidates { sherds, rows, bids, cursors }
 }
 
 // Most rows are short, and a usual sort would spend its time on branches that it guessed wrong.
@@ -146,25 +152,27 @@ inline fn sort_short<n>(edit row: [Bid]) {
   row.copy_from(sorted[..row.size])
 }
 
-// Starts to fetch where a sherd has got to in its row, which `prefetch_best` will need.
-pub inline fn Candidates.prefetch_position(self, index: u32) { @next.prefetch(@rows.of(index)) }
+// Starts to fetch where a sherd has got to in its row, which `prefetch_row` will need.
+pub inline fn Candidates.prefetch_cursor(self, index: u32) { @cursors.prefetch(@rows.of(index)) }
 
-pub inline fn Candidates.prefetch_best(self, index: u32) { @bids.prefetch(@next[@rows.of(index)]) }
+pub inline fn Candidates.prefetch_row(self, index: u32) {
+  @bids.prefetch(@cursors[@rows.of(index)].position + 1)
+}
 
 // Returns the best untried candidate of the share's sherd at `index`, which then counts as tried.
 // The sherd has to have a row.
 pub inline fn Candidates.take_best(edit self, index: u32) -> Bid? {
-  edit position = @next[@rows.of(index)]
-  best = @bids[position]
-  if best == no_bid { return none }
-  position += 1
-  best
+  edit cursor = @cursors[@rows.of(index)]
+  if cursor.best == no_bid { none } else { cursor.advance(@bids) }
 }
 
 // Visits each sherd with its best candidate, which then counts as tried. None may have been yet.
 pub inline fn Candidates.take_each_best(edit self, visit: fn(Sherd, Bid)) {
-  for row, sherd in @sherds {
-    visit(sherd, @bids[@next[row]])
-    @next[row] += 1
-  }
+  for row, sherd in @sherds { visit(sherd, @cursors[row].advance(@bids)) }
+}
+
+// Moves on to the next candidate, and returns the one that it was at.
+inline fn Cursor.advance(edit self, bids: [Bid]) -> Bid {
+  @position += 1
+  replace(edit @best, bids[@position])
 }

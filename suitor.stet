@@ -19,7 +19,7 @@ import ./tiers
 
 // A round has a fixed cost, and a chain of displacements moves only one link in each. Millions of
 // sherds can form one chain, so once there are this few free suitors, one thread follows them all.
-const default_solo_limit = 2048
+const default_solo_limit = 8192
 
 // How many items ahead a loop starts to fetch memory that it will read at random.
 const prefetch_distance = 24
@@ -143,11 +143,11 @@ fn Suitors.propose(edit self, layout: Layout, take free: List<Sherd>, offers: [B
     hopes.clear()
     for i, suitor in free {
       if free.get(i + 2 * prefetch_distance) is some(later) {
-        @candidates.prefetch_position(layout.index_of(later))
+        @candidates.prefetch_cursor(layout.index_of(later))
       }
 
       if free.get(i + prefetch_distance) is some(later) {
-        @candidates.prefetch_best(layout.index_of(later))
+        @candidates.prefetch_row(layout.index_of(later))
       }
 
       wanted = @candidates.take_best(layout.index_of(suitor)) else continue
@@ -183,15 +183,40 @@ fn receive(layout: Layout, batch: [Proposal], edit own_offers: [Bid]) -> List<Sh
 
 // Has each free suitor propose, then the one that it displaces, and so on until nobody is
 // displaced.
-fn follow_chains(layout: Layout, free: [Sherd], edit suitors: [Suitors], edit offers: [Bid]) {
-  for first in free {
-    var suitor = first
-    while suitor != nobody {
-      edit own = suitors[layout.share_of(suitor)]
-      wanted = own.candidates.take_best(layout.index_of(suitor)) else break
-      suitor = consider(edit offers[other_of(wanted)], bid(score_of(wanted), suitor))
+fn follow_chains(
+  layout: Layout,
+  take free: List<Sherd>,
+  edit suitors: [Suitors],
+  edit offers: [Bid],
+) {
+  // Each pass moves every chain on by one link, so their cache misses overlap.
+  while free.size > 1 {
+    var count = 0
+    for i in 0..free.size {
+      loser = propose_directly(layout, free[i], edit suitors, edit offers)
+      free[count] = loser
+      count += Int(loser != nobody)
     }
+
+    free.truncate(count)
   }
+
+  var last = free.first() else nobody
+  while last != nobody {
+    last = propose_directly(layout, last, edit suitors, edit offers)
+  }
+}
+
+// Has a suitor try its next candidate, and returns who is free as a result, which may be `nobody`.
+inline fn propose_directly(
+  layout: Layout,
+  suitor: Sherd,
+  edit suitors: [Suitors],
+  edit offers: [Bid],
+) -> Sherd {
+  edit own = suitors[layout.share_of(suitor)]
+  wanted = own.candidates.take_best(layout.index_of(suitor)) else return nobody
+  consider(edit offers[other_of(wanted)], bid(score_of(wanted), suitor))
 }
 
 // Keeps the better of two offers, and returns the suitor who made the other, which may be `nobody`.

@@ -16,13 +16,18 @@ fn main() {
     Join { a: sherds[i], b: sherds[i + 1], score: u32(i) }
   }))
 
-  // There are just too many for one thread to take over, so this takes thousands of rounds.
+  // One thread follows these side by side.
   chain_size = 4000
   check("2,500 chains", List.filled_by(sherd_count - 1, i => {
     Join { a: sherds[i], b: sherds[i + 1], score: u32((i + 1) % chain_size) }
   }))
 
-  // One row has ten million candidates, and one share gets all the proposals.
+  // There are just too many for one thread to take over, so this takes hundreds of rounds.
+  check("10,000 chains", List.filled_by(sherd_count - 1, i => {
+    Join { a: sherds[i], b: sherds[i + 1], score: u32((i + 1) % 1000) }
+  }))
+
+  // One sherd has ten million candidates, and one share gets all the proposals.
   check("one sherd that fits all the others", List.filled_by(sherd_count - 1, i => {
     Join { a: sherds[0], b: sherds[i + 1], score: u32(rng.below(1000)) }
   }))
