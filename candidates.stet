@@ -66,6 +66,7 @@ pub fn still_open(
     if layout.same_share(ends[i].a, ends[i].b) { ends.push(turned_around(ends[i])) }
   }
 
+  ends.shrink_to_fit()
   ends
 }
 

@@ -5,6 +5,9 @@
 // so a sherd never needs to try a candidate twice. When nobody has a proposal left to make, the
 // offers are mutual, and they're the greedy method's pairs.
 //
+// The joins are let in by tiers (tiers.stet), and the algorithm runs to its end on each. A tier's
+// first round has a faster form of its own (opening.stet).
+//
 // The work goes in rounds of two steps. First every share sends out proposals for its free suitors.
 // Then every share considers the proposals to its own sherds, and sends the losers back. In each
 // step a thread writes only what belongs to its share, so there are no locks. Between rounds every
@@ -58,7 +61,6 @@ pub fn final_offers(
 }
 
 // Runs the suitor algorithm on the joins that were dealt, and adds those that it pairs to `paired`.
-// It empties `dealt` as soon as it can, to free the memory.
 fn match_tier(
   layout: Layout,
   edit dealt: List<Outbox<Join>>,
@@ -67,14 +69,21 @@ fn match_tier(
   solo_limit: Size,
 ) {
   opening.pair_first_choices(layout, dealt, edit offers, edit paired)
-  var suitors = parallel.filled_by(layout.share_count(), share => {
-    Suitors.new(layout, share, candidates.still_open(layout, dealt, share, paired))
-  })
-
-  dealt.clear()
+  var suitors = still_single(layout, edit dealt, paired)
   court(layout, edit suitors, edit offers, solo_limit)
   winners = parallel.filled_by(suitors.size, share => suitors[share].winners(layout, share, offers))
   for share, members in winners { paired.add_share(layout.first_of(share), members) }
+}
+
+// Returns each share's suitors after the opening round. It empties `dealt` before it builds their
+// rows, so that the two don't take up memory together.
+fn still_single(layout: Layout, edit dealt: List<Outbox<Join>>, paired: SherdSet) -> List<Suitors> {
+  ends = parallel.filled_by(layout.share_count(), share => {
+    candidates.still_open(layout, dealt, share, paired)
+  })
+
+  dealt.clear()
+  parallel.filled_by(ends.size, share => Suitors.new(layout, share, ends[share]))
 }
 
 fn Suitors.new(layout: Layout, share: Int, ends: [Join]) -> Suitors {

@@ -2,7 +2,7 @@
 //
 // No worse join can undo a pair, so the pairs that one tier ends with are final. Most of the later
 // joins then have a sherd that's already paired, and cost only a glance at a set. On ten million
-// sherds, that leaves about a fifth of the joins for the suitors to look at.
+// sherds, that leaves about a quarter of the joins for the suitors to look at.
 import masks
 import ./ranking { Join, bid, other_of, score_of }
 import ./sherd_set { SherdSet }
