@@ -43,6 +43,10 @@ BadJoin is Shown {
 // sherds can have several between them.
 pub fn pair_up(sherd_count: SherdCount, joins: [Join]) -> Matching fails BadJoin {
   tested claim succeeds == every join in joins { is_sensible(sherd_count, join) }
+  claim if fails {
+    any join in joins { not is_sensible(sherd_count, join) }
+  }
+
   claim if fails BadJoin.unknown_sherd(at) { is_first_bad(sherd_count, joins, at) }
   claim if fails BadJoin.joined_to_itself(at) { is_first_bad(sherd_count, joins, at) }
 
