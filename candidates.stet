@@ -1,5 +1,4 @@
 // Each sherd's candidates in one tier, best first, in flat arrays that belong to its share.
-import hint
 import parallel
 import ./ranking { Bid, Join, Sherd, bid, no_bid }
 import ./shares { Layout, Outbox }
@@ -43,8 +42,6 @@ pub fn still_open(
   share: Int,
   paired: SherdSet,
 ) -> List<Join> {
-  hint.no_inline()
-
   // No branch could guess these tests, so each join is stored, and only counted if it passes.
   var ends =
     List.filled(dealt.sum(outbox => outbox.batch_for(share).size), Join { a: 0, b: 0, score: 0 })

@@ -4,7 +4,6 @@
 // it has the best offer that it could ever get, and so does its suitor. Neither can be displaced,
 // so they're paired for good. Any other suitor is turned down, and proposes again in the next
 // round.
-import hint
 import parallel
 import ./ranking { Bid, Join, Sherd, bid, no_bid, other_of }
 import ./shares { Layout, Outbox }
@@ -50,7 +49,6 @@ inline fn warm_up(choices: [Bid]) {
 
 // Finds the first choice of each sherd that was dealt a join.
 fn choose(layout: Layout, share: Int, dealt: [Outbox<Join>], edit choices: [Bid]) {
-  hint.no_inline()
   warm_up(choices)
   shares.each_item(dealt, share, join => {
     raise(edit choices[layout.index_of(join.a)], bid(join.score, join.b))
@@ -74,7 +72,6 @@ fn propose(
   suitors: SherdSet,
   edit winners: SherdSet,
 ) -> Outbox<Proposal> {
-  hint.no_inline()
   first = u32(layout.first_of(share))
   var proposals = List<Proposal>()
   proposals.reserve(suitors.size())
@@ -100,7 +97,6 @@ fn accept(
   choices: [Bid],
   edit winners: SherdSet,
 ) {
-  hint.no_inline()
   warm_up(choices)
   shares.each_item(sent, share, proposal => {
     winners.add_if(layout.index_of(proposal.to), is_welcome(layout, proposal, choices))
