@@ -5,6 +5,9 @@
   with equal scores are ranked by their lower sherd, and then by their higher one.
 - SPEC.md doesn't say how good a join has to be to count as "convincing". Here any candidate can be
   taken, even with a score of 0, as in the greedy method. A caller leaves out the joins it distrusts.
+- SPEC.md calls for the suitor algorithm, and leaves the way that threads trade work to the builder.
+  Here it runs once for each tier of scores. In a tier's first round a sherd accepts only its own
+  first choice, and its other suitors propose again. We take that to be within the method.
 
 ## Rules that must always hold
 1. I get exactly the pairs that I'd get by sorting all the joins and taking the best one still

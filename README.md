@@ -3,7 +3,7 @@
 Pairs pottery sherds by how well their broken edges agree. Give it scored candidate joins, and it
 runs the suitor algorithm on all cores. The pairs are exactly those that come from sorting all the
 joins and greedily taking the best one still available, whatever the number of threads. That may
-fall short of the best possible total. Ten million sherds take a little over a second.
+fall short of the best possible total. Ten million sherds take about a quarter of a second.
 
 ## Using it
 
@@ -43,7 +43,7 @@ tells whether a pair is a true one.
 ## The demo
 
     $ stet build demo/main.stet -o tmp/demo && tmp/demo --sherds 10000000 --seed 1
-    digging took 831 ms, and matching 1143 ms
+    digging took 666 ms, and matching 236 ms
     sherds              10,000,000
     candidate joins     40,000,000
     pairs                4,654,098
@@ -53,31 +53,54 @@ tells whether a pair is a true one.
     sherd 1 joins sherd 5299817, with 99.75% agreement
     sherd 3 joins sherd 8932668, with 98.35% agreement
 
-That's on four cores, with a peak of 2.3 GB. Beyond the caller's own list, matching takes about 40
-bytes for each join and 25 for each sherd. The slowest layout that we know, one chain of rising
-scores through all ten million, can't be shared among threads and takes about 6 seconds.
+## Speed
+
+bench/ times a caller that pairs ten million sherds with 40 million joins, and reads back the pairs.
+
+    $ stet build bench/main.stet -o tmp/bench && tmp/bench
+
+| Load | On four cores |
+|-|-|
+| `fine`: a simulated dig | 230 ms |
+| `percent`: the same, with scores in whole percentages | 235 ms |
+| `local`: numbered by find spot, with repeated joins and a few very plain sherds | 150 ms |
+
+Those vary by a third with the machine's load. The peak is 0.7 GB, of which the caller's own joins
+are 0.48 GB. The answer keeps 8 bytes for each sherd. The slowest layout that we know, one chain of
+rising scores through all ten million, can't be shared among threads and takes 2 to 3 seconds.
 
 ## How it works
 
-The sherds are divided into as many as 256 shares (shares.stet), and each share keeps its sherds'
-candidates in flat arrays, best first (candidates.stet). In each round (suitor.stet) every share
-sends the others a batch of proposals, and then gets back a batch of its suitors that were refused
-or displaced. A thread only writes to the share that it's working on, so there are no locks. When
-few suitors are still free, one thread finishes them off.
+The joins are let in a tier at a time, from the best down (tiers.stet), and the suitor algorithm
+runs to its end on each. A tier's pairs are final, so a later join that touches one is skipped, as
+three in four are on a dig.
+
+The sherds are divided into as many as 256 shares (shares.stet), which trade proposals in batches.
+In a tier's first round (opening.stet) every sherd proposes to its first choice, and two that choose
+each other are paired for good. That settles most pairs. The sherds that are left get their
+candidates in flat arrays, best first (candidates.stet). In each later round (suitor.stet) every
+share sends the others a batch of proposals, and then gets back a batch of its suitors that were
+refused or displaced. A thread only writes to the share that it's working on, so there are no locks.
+When few suitors are still free, one thread finishes them off.
 
 ## What's proved
 
-- The joins have one ranking, with no circles and no ties between different joins. The numbers that
-  the matcher compares follow that ranking, from either end of a join.
-- When a sherd compares two offers, it keeps the better one and names the other's suitor as the loser.
-- `pair_up` refuses a list just when it has a bad join, and points to the first one.
+- The joins have one ranking, with no circles and no ties between different joins. Two bids, which
+  are the numbers that a sherd compares, follow that ranking from either end of a join.
+- When a sherd compares two offers after a tier's first round, it keeps the better one and names the
+  other's suitor as the loser.
+- If `pair_up` refuses a list, the list has a bad join, and the first one is pointed out.
 - The simulated edges get a perfect score just when they're identical.
 
-**Checked on every call:** `partner` is mutual, and never gives two sherds the same partner. That's
-proved from a check at the end of `pair_up`, which would panic sooner than return such an answer.
+**Only tested:**
+- that every list with a bad join is refused
+- that the pairs are the greedy method's, and that `pairs()` lists them
+- that `partner` is mutual, names another sherd of the collection, and never gives two sherds the
+  same partner
+- that the matcher finishes in good time
 
-**Only tested:** that the pairs are the greedy method's, that `pairs()` lists them, and that the
-matcher finishes in good time. It's compared with a plain greedy method (reference/greedy.stet) on
-every four-sherd graph with three scores, on random graphs with shares of many sizes, and with
-batches delayed, split and reordered. The scripts in test/ compare ten million sherds on one, two,
-three and all threads, and in four layouts that are meant to be slow.
+It's compared with a plain greedy method (reference/greedy.stet) on every four-sherd graph with
+three scores, on random graphs with shares and tiers of many sizes, and with the later rounds'
+batches delayed, split and reordered. The scripts in test/ use real threads. They compare 150 larger
+random graphs, and ten million sherds on one, two, three and all threads, in the benchmark's three
+loads, and in five layouts that are meant to be slow.
