@@ -1,11 +1,12 @@
 // Times a caller that pairs a whole collection and reads back all its pairs, several times over.
 import cli
-import sherds { SherdCount }
+import sherds { Join, SherdCount }
 import ./loads { Load }
+import ./shapes { Shape }
 
 // Times the matcher.
 data Options {
-  load: Text? = none,              // fine, percent or local; all three if it's left out
+  load: Text? = none,              // a load or a shape, such as fine or trays; all if left out
   count: SherdCount = 10_000_000,  // how many sherds there are
   runs: u32 = 7,                   // how many times to pair them
 }
@@ -14,18 +15,27 @@ Options is cli.Cli {
   load as "--load NAME", count as "--sherds N", runs as "--runs N"
 }
 
+fn Options.asks_for(self, name: Str) -> Bool { @load is none or @load == name }
+
 fn main() -> u8 {
   options = cli.read<Options>("bench") catch e { return cli.report(e) }
   for load in Load.all {
-    if options.load is none or options.load == load.name { time(load, options.count, options.runs) }
+    if options.asks_for(load.name) {
+      time(load.name, options.count, load.joins(options.count), options.runs)
+    }
+  }
+
+  for shape in Shape.all {
+    if options.asks_for(shape.name) {
+      time(shape.name, options.count, shape.joins(options.count), options.runs)
+    }
   }
 
   0
 }
 
 // Prints a digest of the pairs, to compare builds by, and logs the times.
-fn time(load: Load, sherd_count: SherdCount, runs: Int) {
-  joins = load.joins(sherd_count)
+fn time(name: Str, sherd_count: SherdCount, joins: [Join], runs: Int) {
   var times = List<Duration>(), digest: u64 = 0
   for _ in 0..runs {
     start = Clock.monotonic()
@@ -38,7 +48,7 @@ fn time(load: Load, sherd_count: SherdCount, runs: Int) {
     }
   }
 
-  Console.print("{load.name}: {joins.size.with_commas()} joins, digest {digest}")
+  Console.print("{name}: {joins.size.with_commas()} joins, digest {digest}")
   times.sort()
   if times.first() is some(best) { Log.line("  best {best}, median {times[times.size / 2]}") }
 }
