@@ -15,6 +15,9 @@ const most_tiers = 32
 
 const largest_sample = 2048
 
+// A tier has paid for itself if it closed one in this many of the later joins.
+const least_gain = 100
+
 // A join's place in the ranking, apart from its higher sherd. Higher is better.
 type Level = u64
 
@@ -55,14 +58,20 @@ pub fn Planner.first(edit self) -> Tier { @split_off(all_joins, singles: @sherd_
 // Returns the next tier, or none after the last.
 pub fn Planner.next(edit self, paired: SherdSet) -> Tier? {
   left = try @left.take()
-  @sample.retain(join => level_of(join) <= left.highest and is_open(join, paired))
-  @split_off(left, singles: @sherd_count - paired.size())
+  @sample.retain(join => level_of(join) <= left.highest)
+  waiting = @sample.size
+  @sample.retain(join => is_open(join, paired))
+
+  // Tiers only pay if their pairs close later joins. Where scores follow the sherds' numbers they
+  // don't, and a small tier has work for only a few shares.
+  has_paid = (waiting - @sample.size) * least_gain >= waiting
+  @split_off(left, singles: @sherd_count - paired.size(), scale: if has_paid { 1 } else { 4 })
 }
 
-// Returns the top of what's `left`, and keeps the rest for later.
-fn Planner.split_off(edit self, left: Tier, singles: Int) -> Tier {
+// Returns the top of what's `left`, at `scale` times the usual size, and keeps the rest for later.
+fn Planner.split_off(edit self, left: Tier, singles: Int, scale: u8 = 1) -> Tier {
   // Larger tiers have more joins that lose, and smaller ones take more passes.
-  wanted = max(singles / 5 + @join_count / most_tiers, @least_tier)
+  wanted = scale * max(singles / 5 + @join_count / most_tiers, @least_tier)
   sampled = max(1, wanted.ceil_div(@step))
   if 2 * @sample.size <= 3 * sampled { return left }
 

@@ -20,12 +20,29 @@ test "the tiers cover every level once, from the best down" (seed: Int) {
   for i in 1..tiers.size { expect tiers[i].highest == tiers[i - 1].lowest - 1 }
 }
 
+fn equal_scores() -> List<Join> {
+  List.filled_by(5000, i => Join { a: u32(i % 100), b: 100, score: 7 })
+}
+
 test "equal scores are split into tiers too, but never too many" {
-  joins = List.filled_by(5000, i => Join { a: u32(i % 100), b: 100, score: 7 })
-  var planner = Planner.new(101, joins, least_tier: 0), count = 1
+  var planner = Planner.new(101, equal_scores(), least_tier: 0), paired = SherdSet.new(101)
+  var count = 1
+  _ = planner.first()
+  loop {
+    // Each tier closes some of the later joins.
+    if planner.sample.last() is some(worst) { paired.add(worst.a) }
+    if planner.next(paired) is none { break }
+    count += 1
+  }
+
+  expect 10 < count <= most_tiers
+}
+
+test "a tier that closes no later join is followed by a larger one" {
+  var planner = Planner.new(101, equal_scores(), least_tier: 0), count = 1
   _ = planner.first()
   while planner.next(SherdSet.new(101)) is not none { count += 1 }
-  expect 10 < count <= most_tiers
+  expect 4 < count <= 1 + most_tiers / 4
 }
 
 test "a tier lets in just its open joins, from a list of several blocks" (seed: Int) {
