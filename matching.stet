@@ -1,12 +1,12 @@
 // The matcher's answer.
 import parallel
-import ./ranking { Bid, Join, Sherd, SherdCount, no_bid, nobody, other_of, score_of }
+import ./ranking { Bid, Join, Sherd, SherdCount, join_of, no_bid, nobody, other_of, score_of }
 import ./shares { Layout }
 import ./suitor
 import ./tiers { Senseless }
 
 // Says which sherd is paired with which.
-pub type Matching { offers: List<Bid> }
+pub type Matching { offers: List<Bid> } where offers.size <= nobody
   tested claim every sherd in 0..@offers.size { is_mutual(@offers, sherd) }
 
 Matching is Equal
@@ -38,50 +38,133 @@ pub fn Matching.partner(self, sherd: Int) -> Sherd? {
   if @offers[sherd] == no_bid { none } else { other_of(@offers[sherd]) }
 }
 
+// Whether this join was taken, whichever way round it's written.
+pub spec fn Matching.has(self, join: Join) -> Bool {
+  join.a < @offers.size and @partner(join.a) == join.b and score_of(@offers[join.a]) == join.score
+}
+
 // Returns each pair once, with its lower sherd as `a`, in the order of `a`.
 pub fn Matching.pairs(self) -> List<Join> {
-  part_count = @offers.size.ceil_div(part_size)
+  claim every join: Join { result.has(join) == (join.a < join.b and @has(join)) }
+  claim every j in 0..result.size {
+    every i in 0..j { result[i].a < result[j].a }
+  }
+
+  proof lists_each_pair_in_order(@offers, @offers.size)
+  all_pairs(@offers)
+}
+
+// How many sherds' pairs a thread lists at a time.
+const part_size = 1 << 15
+
+fn all_pairs(offers: [Bid]) -> List<Join> {
+  require offers.size <= nobody
+  claim result == pairs_led_by(offers, 0, offers.size)
+
+  part_count = offers.size.ceil_div(part_size)
   counts = parallel.filled_by(part_count, part => {
-    count_pairs(@offers.chunk_up_to(part, part_size), part * part_size)
+    count_pairs(offers, part_start(offers, part), part_start(offers, part + 1))
   })
 
   var bounds: List<Int> = [0]
-  for part, count in counts { bounds.push(bounds[part] + count) }
+  for part, count in counts {
+    invariant bounds.size == part + 1
+    invariant every k in 0..=part {
+      bounds[k] == pairs_led_by(offers, 0, part_start(offers, k)).size
+    }
+
+    proof parts_join_up(offers, 0, part_start(offers, part), part_start(offers, part + 1))
+    bounds.push(bounds[part] + count)
+  }
+
+  prove every k in 1..bounds.size { 0 <= bounds[k - 1] <= bounds[k] <= bounds[part_count] } by {
+    parts_join_up(offers, 0, part_start(offers, k - 1), part_start(offers, k))
+    parts_join_up(offers, 0, part_start(offers, k), offers.size)
+  }
 
   var pairs = parallel.filled_by(bounds[part_count], _ => Join { a: 0, b: 0, score: 0 })
   parallel.parts(edit pairs, bounds, (part, edit own) => {
-    list_pairs(@offers.chunk_up_to(part, part_size), part * part_size, edit own)
+    invariant pairs[..bounds[part]] == pairs_led_by(offers, 0, part_start(offers, part))
+
+    proof parts_join_up(offers, 0, part_start(offers, part), part_start(offers, part + 1))
+    list_pairs(offers, part_start(offers, part), part_start(offers, part + 1), edit own)
   })
 
   pairs
 }
 
-// How many sherds' pairs a thread lists at a time.
-const part_size = 1 << 15
+inline fn part_start(offers: [Bid], part: Int) -> Size { min(part * part_size, offers.size) }
 
 // Whether a sherd is the lower one of a pair.
 inline fn leads_a_pair(sherd: Sherd, offer: Bid) -> Bool {
   (offer != no_bid) & (sherd < other_of(offer))
 }
 
-// `offers` are those of the sherds from `first` on.
-simd fn count_pairs(offers: [Bid], first: Size) -> Int {
-  require first + offers.size <= nobody
+// The pairs whose lower sherds are in `from..to`.
+spec fn pairs_led_by(offers: [Bid], from: Int, to: Int) -> [Join] {
+  require 0 <= from <= to <= offers.size <= nobody
+  claim result.size <= to - from
+
+  if to == from { return [] }
+  last = u32(to - 1)
+  earlier = pairs_led_by(offers, from, to - 1)
+  if leads_a_pair(last, offers[last]) { earlier + [join_of(last, offers[last])] } else { earlier }
+}
+
+simd fn count_pairs(offers: [Bid], from: Size, to: Size) -> Int {
+  require from <= to <= offers.size <= nobody
+  claim result == pairs_led_by(offers, from, to).size
 
   var count = 0
-  for i, offer in offers { count += Int(leads_a_pair(u32(first + i), offer)) }
+  for sherd in from..to {
+    invariant count == pairs_led_by(offers, from, sherd).size
+
+    count += Int(leads_a_pair(u32(sherd), offers[sherd]))
+  }
+
   count
 }
 
-fn list_pairs(offers: [Bid], first: Size, edit pairs: [Join]) {
+fn list_pairs(offers: [Bid], from: Size, to: Size, edit pairs: [Join]) {
+  require from <= to <= offers.size <= nobody
+  proved require pairs.size == pairs_led_by(offers, from, to).size
+  claim pairs == pairs_led_by(offers, from, to)
+
   // No branch could guess who leads a pair, so each sherd is stored, and only counted if it does.
   var count = 0
-  for i, offer in offers {
+  for sherd in from..to {
+    invariant 0 <= count <= pairs.size and pairs[..count] == pairs_led_by(offers, from, sherd)
+
+    proof parts_join_up(offers, from, sherd, to)
     if count == pairs.size { return }
-    sherd = u32(first + i)
-    pairs[count] = Join { a: sherd, b: other_of(offer), score: score_of(offer) }
-    count += Int(leads_a_pair(sherd, offer))
+    pairs[count] = join_of(u32(sherd), offers[sherd])
+    count += Int(leads_a_pair(u32(sherd), offers[sherd]))
   }
+}
+
+proof fn parts_join_up(offers: [Bid], from: Int, middle: Int, to: Int) {
+  require 0 <= from <= middle <= to <= offers.size <= nobody
+  claim pairs_led_by(offers, from, to)
+    == pairs_led_by(offers, from, middle) + pairs_led_by(offers, middle, to)
+}
+
+proof fn lists_each_pair_in_order(offers: [Bid], to: Int) {
+  require 0 <= to <= offers.size <= nobody
+
+  spec pairs = pairs_led_by(offers, 0, to)
+  claim every join: Join {
+    pairs.has(join)
+      == (join.a < to
+        and join.a < join.b
+        and offers[join.a] != no_bid
+        and join == join_of(join.a, offers[join.a]))
+  }
+
+  claim every j in 0..pairs.size {
+    pairs[j].a < to and every i in 0..j { pairs[i].a < pairs[j].a }
+  }
+
+  if to > 0 { lists_each_pair_in_order(offers, to - 1) }
 }
 
 // These two have to require what Matching claims, for as long as that's only tested.

@@ -31,6 +31,11 @@ pub inline fn score_of(bid: Bid) -> Score { u32(bid >> 32) }
 
 pub inline fn other_of(bid: Bid) -> Sherd { ~u32.wrap(bid) }
 
+// Returns the join that a sherd's bid stands for, with that sherd as `a`.
+pub inline fn join_of(sherd: Sherd, bid: Bid) -> Join {
+  Join { a: sherd, b: other_of(bid), score: score_of(bid) }
+}
+
 // The ranking: by score, then by the lower sherd's number, and then by the higher one's.
 pub spec fn outranks(x: Join, y: Join) -> Bool {
   if x.score != y.score { return x.score > y.score }

@@ -47,8 +47,17 @@ pub fn pair_up(sherd_count: SherdCount, joins: [Join]) -> Matching fails BadJoin
     any join in joins { not is_sensible(sherd_count, join) }
   }
 
-  claim if fails BadJoin.unknown_sherd(at) { is_first_bad(sherd_count, joins, at) }
-  claim if fails BadJoin.joined_to_itself(at) { is_first_bad(sherd_count, joins, at) }
+  claim if fails BadJoin.unknown_sherd(at) {
+    is_first_bad(sherd_count, joins, at) and not is_known(sherd_count, joins[at])
+  }
+
+  claim if fails BadJoin.joined_to_itself(at) {
+    is_first_bad(sherd_count, joins, at)
+      and is_known(sherd_count, joins[at])
+      and joins[at].a == joins[at].b
+  }
+
+  claim if succeeds { result.sherd_count() == sherd_count }
 
   tested claim if succeeds { is_greedy(result.pairs(), joins) }
 
@@ -67,7 +76,11 @@ fn check_joins(sherd_count: SherdCount, joins: [Join]) fails BadJoin {
 }
 
 spec fn is_sensible(sherd_count: Int, join: Join) -> Bool {
-  join.a < sherd_count and join.b < sherd_count and join.a != join.b
+  is_known(sherd_count, join) and join.a != join.b
+}
+
+spec fn is_known(sherd_count: Int, join: Join) -> Bool {
+  join.a < sherd_count and join.b < sherd_count
 }
 
 spec fn is_first_bad(sherd_count: Int, joins: [Join], at: Int) -> Bool {
