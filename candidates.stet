@@ -46,7 +46,7 @@ pub fn still_open(
   var ends =
     List.filled(dealt.sum(outbox => outbox.batch_for(share).size), Join { a: 0, b: 0, score: 0 })
   var half_open = 0
-  shares.each_item(dealt, share, join => {
+  shares.each_item(dealt, share, (_, join) => {
     ends[half_open] = join
     half_open += Int(not paired.has(join.a))
   })

@@ -50,7 +50,7 @@ inline fn warm_up(choices: [Bid]) {
 // Finds the first choice of each sherd that was dealt a join.
 fn choose(layout: Layout, share: Int, dealt: [Outbox<Join>], edit choices: [Bid]) {
   warm_up(choices)
-  shares.each_item(dealt, share, join => {
+  shares.each_item(dealt, share, (_, join) => {
     raise(edit choices[layout.index_of(join.a)], bid(join.score, join.b))
     if layout.same_share(join.a, join.b) {
       raise(edit choices[layout.index_of(join.b)], bid(join.score, join.a))
@@ -98,7 +98,7 @@ fn accept(
   edit winners: SherdSet,
 ) {
   warm_up(choices)
-  shares.each_item(sent, share, proposal => {
+  shares.each_item(sent, share, (_, proposal) => {
     winners.add_if(layout.index_of(proposal.to), is_welcome(layout, proposal, choices))
   })
 }

@@ -2,6 +2,9 @@
 //
 // A share is a run of sherd numbers, and only one thread works on it at a time. There are usually
 // far more shares than threads, which evens out the work and keeps a share's data in the cache.
+
+must only panic explicitly
+
 import ./ranking { Sherd, SherdCount }
 
 // Below this many sherds, handing a share to a thread would cost more than it saves.
@@ -20,37 +23,112 @@ pub fn Layout.new(sherd_count: SherdCount) -> Layout {
 
 pub inline fn Layout.share_size(self) -> Int { 1 << @share_bits }
 
-pub fn Layout.share_count(self) -> Int { @sherd_count.ceil_div(@share_size()) }
+pub fn Layout.share_count(self) -> Size {
+  claim result <= @sherd_count
+  claim (result - 1) * @share_size() < @sherd_count <= result * @share_size()
 
-pub inline fn Layout.share_of(self, sherd: Sherd) -> Int { Int(sherd) >> @share_bits }
+  @sherd_count.ceil_div(@share_size())
+}
 
-pub inline fn Layout.same_share(self, x: Sherd, y: Sherd) -> Bool { @share_of(x ^ y) == 0 }
+pub inline fn Layout.share_of(self, sherd: Sherd) -> Int {
+  claim result * @share_size() <= sherd < (result + 1) * @share_size()
+  claim if sherd < @sherd_count { result < @share_count() }
+
+  Int(sherd) >> @share_bits
+}
+
+pub inline fn Layout.same_share(self, x: Sherd, y: Sherd) -> Bool {
+  claim result == (@share_of(x) == @share_of(y))
+
+  @share_of(x ^ y) == 0
+}
 
 // Returns a sherd's position within its share.
-pub inline fn Layout.index_of(self, sherd: Sherd) -> u32 { sherd & u32(@share_size() - 1) }
+pub inline fn Layout.index_of(self, sherd: Sherd) -> u32 {
+  claim result == sherd - @share_of(sherd) * @share_size()
 
-pub fn Layout.first_of(self, share: Int) -> Int { share * @share_size() }
+  sherd & u32(@share_size() - 1)
+}
 
-pub fn Layout.size_of(self, share: Int) -> Int {
+pub fn Layout.first_of(self, share: Int) -> Size {
+  proved require 0 <= share < @share_count()
+  claim result < @sherd_count
+
+  share * @share_size()
+}
+
+pub fn Layout.size_of(self, share: Int) -> Size {
+  proved require 0 <= share < @share_count()
+
   min(@share_size(), @sherd_count - @first_of(share))
+}
+
+pub spec fn Layout.owns(self, share: Int, sherd: Sherd) -> Bool {
+  sherd < @sherd_count and @share_of(sherd) == share
+}
+
+pub proof fn a_share_is_a_run(layout: Layout, share: Int) {
+  require 0 <= share < layout.share_count()
+
+  spec first = layout.first_of(share)
+
+  claim every sherd: Sherd {
+    layout.owns(share, sherd) == (first <= sherd < first + layout.size_of(share))
+  }
+
+  claim every sherd: Sherd { (layout.share_of(sherd) < share) == (sherd < first) }
+  claim every sherd: Sherd {
+    if layout.owns(share, sherd) { layout.index_of(sherd) == sherd - first }
+  }
+}
+
+pub spec fn has_no_repeats<T: Exact>(items: [T]) -> Bool {
+  every j in 0..items.size {
+    every i in 0..j { not identical(items[i], items[j]) }
+  }
 }
 
 // What one sender has for the shares: a batch for each, end to end in one list. Only the sender
 // writes it, and the shares read it after the sender has finished, so it needs no lock.
-pub type Outbox<T: Plain> { items: List<T> = [], bounds: List<Int> }
+pub type Outbox<T: Plain + Equal> { items: List<T> = [], bounds: List<Int> }
+  claim @bounds.size > 0
+  claim every share in 0..@bounds.size - 1 {
+    0 <= @bounds[share] <= @bounds[share + 1] <= @items.size
+  }
 
 pub fn Outbox.new(layout: Layout) -> Outbox<T> {
+  claim result.share_count() == layout.share_count()
+
   Outbox { bounds: List.filled(layout.share_count() + 1, 0) }
 }
+
+pub spec fn Outbox.share_count(self) -> Int { @bounds.size - 1 }
 
 pub fn Outbox.size(self) -> Size { @items.size }
 
 pub fn Outbox.all(self) -> [T] { @items }
 
-pub fn Outbox.batch_for(self, share: Int) -> [T] { @items[@bounds[share]..@bounds[share + 1]] }
+pub fn Outbox.batch_for(self, share: Int) -> [T] {
+  proved require 0 <= share < @share_count()
+
+  @items[@bounds[share]..@bounds[share + 1]]
+}
 
 // Replaces the contents with `items`, sorted by the addressee's share.
-pub inline fn Outbox.fill(edit self, layout: Layout, items: [T], addressee: fn(T) -> Sherd) {
+pub inline fn Outbox.fill(edit self, layout: Layout, items: [T], addressee: pure fn(T) -> Sherd) {
+  proved require @share_count() == layout.share_count()
+  proved require every item in items { addressee(item) < layout.sherd_count }
+  claim @share_count() == layout.share_count()
+  claim every share in 0..@share_count() {
+    every item: T {
+      @batch_for(share).has(item) == (items.has(item) and layout.share_of(addressee(item)) == share)
+    }
+  }
+
+  claim if has_no_repeats(items) {
+    every share in 0..@share_count() { has_no_repeats(@batch_for(share)) }
+  }
+
   @fill_with_copies(layout, items, addressee, _ => none)
 }
 
@@ -59,53 +137,302 @@ pub inline fn Outbox.fill_with_copies(
   edit self,
   layout: Layout,
   items: [T],
+  addressee: pure fn(T) -> Sherd,
+  second_copy: pure fn(T) -> T?,
+) {
+  proved require @share_count() == layout.share_count()
+  proved require can_be_sent(layout, items, addressee, second_copy)
+  claim @share_count() == layout.share_count()
+  claim every share in 0..@share_count() {
+    @batch_for(share) == mail_for(share, layout, items, addressee, second_copy)
+  }
+
+  find_batch_ends(edit @bounds, layout, items, addressee, second_copy)
+  count = @bounds[@bounds.size - 1]
+  @items.clear()
+  @items.reserve_exact(count)
+  if items.first() is some(filler) { @items.grow_to(count, filler) }
+  post_all(edit @items, edit @bounds, layout, items, addressee, second_copy)
+}
+
+spec fn can_be_sent<T: Exact>(
+  layout: Layout,
+  items: [T],
+  addressee: fn(T) -> Sherd,
+  second_copy: fn(T) -> T?,
+) -> Bool {
+  every item in items {
+    addressee(item) < layout.sherd_count
+      and if second_copy(item) is some(second) { addressee(second) < layout.sherd_count }
+  }
+}
+
+// The items and second copies that are for one share, with the last first.
+pub spec fn mail_for<T: Exact + Equal>(
+  share: Int,
+  layout: Layout,
+  items: [T],
+  addressee: fn(T) -> Sherd,
+  second_copy: fn(T) -> T?,
+) -> [T] {
+  claim result.size <= 2 * items.size
+  claim every sent in result {
+    layout.share_of(addressee(sent)) == share
+      and any item in items { item == sent or second_copy(item) == sent }
+  }
+
+  claim every item in items {
+    if layout.share_of(addressee(item)) == share { result.has(item) }
+  }
+
+  claim every item in items {
+    if second_copy(item) is some(second) and layout.share_of(addressee(second)) == share {
+      result.has(second)
+    }
+  }
+
+  claim if has_no_repeats(items) and (every item in items { second_copy(item) is none }) {
+    has_no_repeats(result)
+  }
+
+  item = items.last() else return []
+  earlier = mail_for(share, layout, items[..items.size - 1], addressee, second_copy)
+  mail = if layout.share_of(addressee(item)) == share { [item] + earlier } else { earlier }
+  if second_copy(item) is some(second) and layout.share_of(addressee(second)) == share {
+    [second] + mail
+  } else {
+    mail
+  }
+}
+
+// How many items and second copies are for the shares before this one.
+spec fn sent_before<T: Exact + Equal>(
+  share: Int,
+  layout: Layout,
+  items: [T],
+  addressee: fn(T) -> Sherd,
+  second_copy: fn(T) -> T?,
+) -> Int {
+  claim 0 <= result <= 2 * items.size
+  claim if share == 0 { result == 0 }
+
+  item = items.last() else return 0
+  sent_before(share, layout, items[..items.size - 1], addressee, second_copy)
+    + Int(layout.share_of(addressee(item)) < share)
+    + Int(second_copy(item) is some(second) and layout.share_of(addressee(second)) < share)
+}
+
+proof fn batches_lie_end_to_end<T: Exact + Equal>(
+  layout: Layout,
+  items: [T],
   addressee: fn(T) -> Sherd,
   second_copy: fn(T) -> T?,
 ) {
-  edit bounds = @bounds[..]
-  bounds.fill(0)
-  for item in items {
-    bounds[layout.share_of(addressee(item))] += 1
-    if second_copy(item) is some(second) { bounds[layout.share_of(addressee(second))] += 1 }
+  claim every share in 0..=layout.share_count() {
+    sent_before(share + 1, layout, items, addressee, second_copy)
+      == sent_before(share, layout, items, addressee, second_copy)
+        + mail_for(share, layout, items, addressee, second_copy).size
   }
 
-  // Each bound starts at the end of its batch, and moves back as the batch is filled.
-  for share in 1..bounds.size { bounds[share] += bounds[share - 1] }
+  if items.size > 0 {
+    batches_lie_end_to_end(layout, items[..items.size - 1], addressee, second_copy)
+  }
+}
 
-  count = bounds[bounds.size - 1]
-  @items.clear()
-  @items.reserve_exact(count)
-  if count > 0 { @items.grow_to(count, items[0]) }
-  edit slots = @items[..]
-  for item in items {
-    post(edit slots, edit bounds[layout.share_of(addressee(item))], item)
+proof fn mail_only_grows<T: Exact + Equal>(
+  done: Int,
+  layout: Layout,
+  items: [T],
+  addressee: fn(T) -> Sherd,
+  second_copy: fn(T) -> T?,
+) {
+  require 0 <= done <= items.size
+  claim every share in 0..=layout.share_count() {
+    mail_for(share, layout, items[..done], addressee, second_copy).size
+      <= mail_for(share, layout, items, addressee, second_copy).size
+  }
+
+  if done < items.size {
+    mail_only_grows(done, layout, items[..items.size - 1], addressee, second_copy)
+  }
+}
+
+spec fn start_of(ends: [Int], share: Int) -> Int { ends.get(share - 1) else 0 }
+
+spec fn never_falls(ends: [Int]) -> Bool {
+  every j in 0..ends.size {
+    0 <= ends[j] and every i in 0..j { ends[i] <= ends[j] }
+  }
+}
+
+inline fn find_batch_ends<T: Plain + Equal>(
+  edit ends: [Int],
+  layout: Layout,
+  items: [T],
+  addressee: pure fn(T) -> Sherd,
+  second_copy: pure fn(T) -> T?,
+) {
+  proved require ends.size == layout.share_count() + 1,
+    can_be_sent(layout, items, addressee, second_copy)
+  claim every share in 0..ends.size {
+    ends[share]
+      == start_of(ends, share) + mail_for(share, layout, items, addressee, second_copy).size
+  }
+
+  claim never_falls(ends) and ends[ends.size - 1] <= 2 * items.size
+
+  ends.fill(0)
+  for done, item in items {
+    invariant every share in 0..ends.size {
+      ends[share] == mail_for(share, layout, items[..done], addressee, second_copy).size
+    }
+
+    ends[layout.share_of(addressee(item))] += 1
+    if second_copy(item) is some(second) { ends[layout.share_of(addressee(second))] += 1 }
+  }
+
+  proof batches_lie_end_to_end(layout, items, addressee, second_copy)
+  for next in 1..ends.size {
+    invariant every share in 0..next {
+      ends[share] == sent_before(share + 1, layout, items, addressee, second_copy)
+    }
+
+    invariant every share in next..ends.size {
+      ends[share] == mail_for(share, layout, items, addressee, second_copy).size
+    }
+
+    invariant never_falls(ends[..next])
+
+    ends[next] += ends[next - 1]
+  }
+}
+
+// Each bound starts at the end of its batch, and moves back as the batch is filled.
+inline fn post_all<T: Plain + Equal>(
+  edit slots: [T],
+  edit bounds: [Int],
+  layout: Layout,
+  items: [T],
+  addressee: pure fn(T) -> Sherd,
+  second_copy: pure fn(T) -> T?,
+) {
+  proved require bounds.size == layout.share_count() + 1,
+    can_be_sent(layout, items, addressee, second_copy)
+  proved require every share in 0..bounds.size {
+    bounds[share]
+      == start_of(bounds, share) + mail_for(share, layout, items, addressee, second_copy).size
+  }
+
+  proved require never_falls(bounds) and bounds[bounds.size - 1] == slots.size
+  claim every share in 0..bounds.size {
+    bounds[share] == start_of(old bounds, share)
+      and slots[bounds[share]..(old bounds)[share]]
+        == mail_for(share, layout, items, addressee, second_copy)
+  }
+
+  spec ends = bounds
+  for done, item in items {
+    invariant every share in 0..bounds.size {
+      start_of(ends, share) <= bounds[share] <= ends[share]
+    }
+
+    invariant every share in 0..bounds.size {
+      slots[bounds[share]..ends[share]]
+        == mail_for(share, layout, items[..done], addressee, second_copy)
+    }
+
+    proof mail_only_grows(done + 1, layout, items, addressee, second_copy)
+    post(edit slots, edit bounds, layout.share_of(addressee(item)), item, proof_only(ends))
     if second_copy(item) is some(second) {
-      post(edit slots, edit bounds[layout.share_of(addressee(second))], second)
+      post(edit slots, edit bounds, layout.share_of(addressee(second)), second, proof_only(ends))
     }
   }
 }
 
-inline fn post<T: Plain>(edit slots: [T], edit bound: Int, item: T) {
-  bound -= 1
-  slots[bound] = item
+// Puts an item at the front of one share's batch.
+inline fn post<T: Plain + Equal>(
+  edit slots: [T],
+  edit bounds: [Int],
+  to: Int,
+  item: T,
+  ends: ProofOnly<List<Int>>,
+) {
+  proved require 0 <= to < bounds.size,
+    ends.size == bounds.size,
+    never_falls(ends),
+    ends[ends.size - 1] == slots.size
+  proved require every share in 0..bounds.size {
+    start_of(ends, share) <= bounds[share] <= ends[share]
+  }
+
+  proved require start_of(ends, to) < bounds[to]
+  claim bounds == (old bounds).with_item_at(to, (old bounds)[to] - 1)
+  claim slots[bounds[to]..ends[to]] == [item] + (old slots)[(old bounds)[to]..ends[to]]
+  claim every share in 0..bounds.size {
+    share == to or slots[bounds[share]..ends[share]] == (old slots)[bounds[share]..ends[share]]
+  }
+
+  bounds[to] -= 1
+  slots[bounds[to]] = item
 }
 
-// Visits each item that the senders have for one share.
-pub inline fn each_item<T: Plain>(outboxes: [Outbox<T>], share: Int, visit: fn(T)) {
+pub spec fn all_reach<T: Plain + Equal>(outboxes: [Outbox<T>], share: Int) -> Bool {
+  every outbox in outboxes { 0 <= share < outbox.share_count() }
+}
+
+// All that the senders have for one share.
+pub spec fn inbox<T: Plain + Equal>(outboxes: [Outbox<T>], share: Int) -> [T] {
+  require all_reach(outboxes, share)
+  claim every item: T {
+    result.has(item) == any outbox in outboxes { outbox.batch_for(share).has(item) }
+  }
+
+  last = outboxes.last() else return []
+  inbox(outboxes[..outboxes.size - 1], share) + last.batch_for(share)
+}
+
+proof fn an_inbox_only_grows<T: Plain + Equal>(outboxes: [Outbox<T>], share: Int, done: Int) {
+  require all_reach(outboxes, share), 0 <= done <= outboxes.size
+  claim inbox(outboxes[..done], share).is_prefix_of(inbox(outboxes, share))
+
+  if done < outboxes.size {
+    an_inbox_only_grows(outboxes[..outboxes.size - 1], share, done)
+  }
+}
+
+// Visits each item of a share's inbox, with its position there.
+pub inline fn each_item<T: Plain + Equal>(outboxes: [Outbox<T>], share: Int, visit: fn(Int, T)) {
+  proved require all_reach(outboxes, share)
+
+  var done = 0
   for sender, outbox in outboxes {
+    invariant done == inbox(outboxes[..sender], share).size
+
     // The batches lie far apart, so the processor can't tell which one comes next.
     if outboxes.get(sender + 4) is some(later) { later.bounds.prefetch(share) }
     next_batch = outboxes[min(sender + 1, outboxes.size - 1)].batch_for(share)
+    proof an_inbox_only_grows(outboxes, share, sender + 1)
     for i, item in outbox.batch_for(share) {
+      invariant done == inbox(outboxes[..sender], share).size + i
+
       next_batch.prefetch(i)
-      visit(item)
+      prove inbox(outboxes, share).get(done) == item
+      visit(done, item)
+      done += 1
     }
   }
 }
 
-// Returns all that the senders have for one share.
-pub fn gather<T: Plain>(outboxes: [Outbox<T>], share: Int) -> List<T> {
+pub fn gather<T: Plain + Equal>(outboxes: [Outbox<T>], share: Int) -> List<T> {
+  proved require all_reach(outboxes, share)
+  claim result == inbox(outboxes, share)
+
   var items = List<T>()
-  each_item(outboxes, share, item => items.push(item))
+  each_item(outboxes, share, (done, item) => {
+    invariant 0 <= done <= inbox(outboxes, share).size and items == inbox(outboxes, share)[..done]
+
+    items.push(item)
+  })
+
   items
 }
