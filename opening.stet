@@ -36,7 +36,7 @@ pub fn pair_first_choices(
     edit choices = offers.chunk_up_to(share, share_size)
     accept(layout, share, sent, choices, edit winners[share])
     suitors[share].remove_all(winners[share])
-    suitors[share].each_member(index => { choices[index] = no_bid })
+    suitors[share].each_member((_, index) => { choices[index] = no_bid })
   })
 
   for share, members in winners { paired.add_share(layout.first_of(share), members) }
@@ -75,7 +75,7 @@ fn propose(
   first = u32(layout.first_of(share))
   var proposals = List<Proposal>()
   proposals.reserve(suitors.size())
-  suitors.each_member(index => {
+  suitors.each_member((_, index) => {
     proposal = Proposal { to: other_of(choices[index]), from: first + index }
     if layout.share_of(proposal.to) == share {
       winners.add_if(index, is_welcome(layout, proposal, choices))

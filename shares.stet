@@ -382,22 +382,11 @@ pub spec fn all_reach<T: Plain + Equal>(outboxes: [Outbox<T>], share: Int) -> Bo
 
 // All that the senders have for one share.
 pub spec fn inbox<T: Plain + Equal>(outboxes: [Outbox<T>], share: Int) -> [T] {
-  require all_reach(outboxes, share)
-  claim every item: T {
-    result.has(item) == any outbox in outboxes { outbox.batch_for(share).has(item) }
-  }
-
-  last = outboxes.last() else return []
-  inbox(outboxes[..outboxes.size - 1], share) + last.batch_for(share)
+  outboxes.flat_map(outbox => outbox.sent_to(share))
 }
 
-proof fn an_inbox_only_grows<T: Plain + Equal>(outboxes: [Outbox<T>], share: Int, done: Int) {
-  require all_reach(outboxes, share), 0 <= done <= outboxes.size
-  claim inbox(outboxes[..done], share).is_prefix_of(inbox(outboxes, share))
-
-  if done < outboxes.size {
-    an_inbox_only_grows(outboxes[..outboxes.size - 1], share, done)
-  }
+pub spec fn Outbox.sent_to(self, share: Int) -> [T] {
+  if 0 <= share < @share_count() { @batch_for(share) } else { [] }
 }
 
 // Visits each item of a share's inbox, with its position there.
@@ -411,7 +400,10 @@ pub inline fn each_item<T: Plain + Equal>(outboxes: [Outbox<T>], share: Int, vis
     // The batches lie far apart, so the processor can't tell which one comes next.
     if outboxes.get(sender + 4) is some(later) { later.bounds.prefetch(share) }
     next_batch = outboxes[min(sender + 1, outboxes.size - 1)].batch_for(share)
-    proof an_inbox_only_grows(outboxes, share, sender + 1)
+    prove inbox(outboxes, share)
+      == inbox(outboxes[..sender], share)
+        + outbox.batch_for(share)
+        + inbox(outboxes[sender + 1..], share)
     for i, item in outbox.batch_for(share) {
       invariant done == inbox(outboxes[..sender], share).size + i
 

@@ -1,6 +1,6 @@
 fn SherdSet.members(self) -> List<Sherd> {
   var members = List<Sherd>()
-  @each_member(sherd => members.push(sherd))
+  @each_member((_, sherd) => members.push(sherd))
   members
 }
 
