@@ -1,6 +1,6 @@
 // Each sherd's candidates in one tier, best first, in flat arrays that belong to its share.
 import parallel
-import ./ranking { Bid, Join, Sherd, bid, no_bid }
+import ./ranking { Bid, Join, Sherd, bid, no_bid, turned_around }
 import ./shares { Layout, Outbox }
 import ./sherd_set { Numbering, SherdSet }
 
@@ -66,8 +66,6 @@ pub fn still_open(
   ends.shrink_to_fit()
   ends
 }
-
-inline fn turned_around(join: Join) -> Join { Join { a: join.b, b: join.a, score: join.score } }
 
 // One share's candidates. Only the sherds that have some get a row of `bids`, which ends with
 // `no_bid`.

@@ -36,6 +36,25 @@ pub inline fn join_of(sherd: Sherd, bid: Bid) -> Join {
   Join { a: sherd, b: other_of(bid), score: score_of(bid) }
 }
 
+pub inline fn turned_around(join: Join) -> Join { Join { a: join.b, b: join.a, score: join.score } }
+
+// Whether a list has this join, either way round.
+pub spec fn lists(joins: [Join], join: Join) -> Bool {
+  joins.has(join) or joins.has(turned_around(join))
+}
+
+pub spec fn is_known(sherd_count: Int, join: Join) -> Bool {
+  join.a < sherd_count and join.b < sherd_count
+}
+
+pub spec fn is_sensible(sherd_count: Int, join: Join) -> Bool {
+  is_known(sherd_count, join) and join.a != join.b
+}
+
+pub spec fn are_sensible(sherd_count: Int, joins: [Join]) -> Bool {
+  every join in joins { is_sensible(sherd_count, join) }
+}
+
 // The ranking: by score, then by the lower sherd's number, and then by the higher one's.
 pub spec fn outranks(x: Join, y: Join) -> Bool {
   if x.score != y.score { return x.score > y.score }

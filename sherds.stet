@@ -8,7 +8,7 @@ pub module
 
 import parallel
 import ./matching
-import ./ranking
+import ./ranking { is_known, is_sensible }
 
 // Sherds are numbered from 0.
 pub type Sherd = ranking.Sherd
@@ -73,14 +73,6 @@ fn check_joins(sherd_count: SherdCount, joins: [Join]) fails BadJoin {
     else return
   if max(joins[at].a, joins[at].b) >= sherd_count { fail :unknown_sherd(at) }
   fail :joined_to_itself(at)
-}
-
-spec fn is_sensible(sherd_count: Int, join: Join) -> Bool {
-  is_known(sherd_count, join) and join.a != join.b
-}
-
-spec fn is_known(sherd_count: Int, join: Join) -> Bool {
-  join.a < sherd_count and join.b < sherd_count
 }
 
 spec fn is_first_bad(sherd_count: Int, joins: [Join], at: Int) -> Bool {
