@@ -1,71 +1,7 @@
 // Each sherd's candidates in one tier, best first, in flat arrays that belong to its share.
-import parallel
-import ./ranking { Bid, Join, Sherd, bid, no_bid, turned_around }
-import ./shares { Layout, Outbox }
+import ./ranking { Bid, Join, Sherd, bid, no_bid }
+import ./shares { Layout }
 import ./sherd_set { Numbering, SherdSet }
-
-// A dealer takes at least this many joins, unless there are more shares than that makes dealers.
-const least_hand = 1 << 16
-const most_dealers = 256
-
-// Deals out the joins that `select` picks to the shares at both their ends, so that no thread has
-// to write to another's rows. In each copy, `a` is the sherd that it was sent to. A join within one
-// share is sent only once.
-pub fn deal<E>(
-  layout: Layout,
-  joins: [Join],
-  select: pure fn([Join]) -> List<Join> fails E,
-) -> List<Outbox<Join>> fails E {
-  dealer_count = max(layout.share_count(), (joins.size / least_hand).clamp(1, most_dealers))
-  parallel.filled_by(dealer_count, dealer => {
-    hand = joins[joins.size * dealer / dealer_count..joins.size * (dealer + 1) / dealer_count]
-    open = select(hand)
-    var outbox = Outbox<Join>.new(layout)
-    outbox.fill_with_copies(
-      layout,
-      open,
-      join => join.a,
-      join => {
-        if layout.same_share(join.a, join.b) { none } else { turned_around(join) }
-      },
-    )
-
-    outbox
-  })
-}
-
-// Returns the joins that were dealt to a share and are still open, once for each of the share's
-// sherds that they join, with that sherd as `a`.
-pub fn still_open(
-  layout: Layout,
-  dealt: [Outbox<Join>],
-  share: Int,
-  paired: SherdSet,
-) -> List<Join> {
-  // No branch could guess these tests, so each join is stored, and only counted if it passes.
-  var ends =
-    List.filled(dealt.sum(outbox => outbox.batch_for(share).size), Join { a: 0, b: 0, score: 0 })
-  var half_open = 0
-  shares.each_item(dealt, share, (_, join) => {
-    ends[half_open] = join
-    half_open += Int(not paired.has(join.a))
-  })
-
-  var count = 0
-  for i in 0..half_open {
-    join = ends[i]
-    ends[count] = join
-    count += Int(not paired.has(join.b))
-  }
-
-  ends.truncate(count)
-  for i in 0..count {
-    if layout.same_share(ends[i].a, ends[i].b) { ends.push(turned_around(ends[i])) }
-  }
-
-  ends.shrink_to_fit()
-  ends
-}
 
 // One share's candidates. Only the sherds that have some get a row of `bids`, which ends with
 // `no_bid`.

@@ -1,4 +1,6 @@
 import random
+import ./dealing { Deal }
+import ./tiers
 
 fn Candidates.take_all(edit self, index: u32) -> List<Bid> {
   var row = List<Bid>()
@@ -14,10 +16,10 @@ test "a join is a candidate of both its sherds, and the best comes first" {
   ]
 
   layout = Layout { sherd_count: 4, share_bits: 1 }
-  dealt = deal(layout, joins, hand => hand.list())
+  dealt = Deal.first(layout, joins, tiers.all_joins)
   var by_share = List.filled_by(
     2,
-    share => Candidates.new(layout, share, still_open(layout, dealt, share, SherdSet.new(4))),
+    share => Candidates.new(layout, share, dealt.still_open(share, SherdSet.new(4))),
   )
   expect by_share[0].take_all(0) == [bid(5, 2), bid(5, 3)]
   expect by_share[0].sherds == [0]

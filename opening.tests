@@ -1,6 +1,7 @@
 import random
-import ./candidates
+import ./dealing { Deal }
 import ./graphs { random_graph }
+import ./tiers
 
 fn first_choice(joins: [Join], sherd: Int) -> Bid {
   var best = no_bid
@@ -17,8 +18,8 @@ test "just the sherds that are each other's first choice are paired" (seed: Int)
   graph = random_graph(edit rng, 150)
   layout = Layout { sherd_count: graph.sherd_count, share_bits: rng.between(2, 8) }
   var offers = List.filled(graph.sherd_count, no_bid), paired = SherdSet.new(graph.sherd_count)
-  dealt = candidates.deal(layout, graph.joins, hand => hand.list())
-  pair_first_choices(layout, dealt, edit offers, edit paired)
+  dealt = Deal.first(layout, graph.joins, tiers.all_joins)
+  pair_first_choices(layout, dealt.outboxes, edit offers, edit paired)
 
   choices = List.filled_by(graph.sherd_count, sherd => first_choice(graph.joins, sherd))
   for sherd, choice in choices {

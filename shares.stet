@@ -389,6 +389,14 @@ pub spec fn Outbox.sent_to(self, share: Int) -> [T] {
   if 0 <= share < @share_count() { @batch_for(share) } else { [] }
 }
 
+pub fn inbox_size<T: Plain + Equal>(outboxes: [Outbox<T>], share: Int) -> Int {
+  proved require all_reach(outboxes, share)
+  proved require inbox(outboxes, share).size <= Int.max_value()
+  claim result == inbox(outboxes, share).size
+
+  outboxes.sum(outbox => outbox.batch_for(share).size)
+}
+
 // Visits each item of a share's inbox, with its position there.
 pub inline fn each_item<T: Plain + Equal>(outboxes: [Outbox<T>], share: Int, visit: fn(Int, T)) {
   proved require all_reach(outboxes, share)

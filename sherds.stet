@@ -42,11 +42,7 @@ BadJoin is Shown {
 // their lower sherd and then their higher one, lowest first. The joins can be in any order, and two
 // sherds can have several between them.
 pub fn pair_up(sherd_count: SherdCount, joins: [Join]) -> Matching fails BadJoin {
-  tested claim succeeds == every join in joins { is_sensible(sherd_count, join) }
-  claim if fails {
-    any join in joins { not is_sensible(sherd_count, join) }
-  }
-
+  claim succeeds == every join in joins { is_sensible(sherd_count, join) }
   claim if fails BadJoin.unknown_sherd(at) {
     is_first_bad(sherd_count, joins, at) and not is_known(sherd_count, joins[at])
   }

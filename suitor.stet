@@ -14,6 +14,7 @@
 // free suitor is in an outbox of rejections, so counting those tells whether any work is left.
 import parallel
 import ./candidates { Candidates }
+import ./dealing { Deal }
 import ./opening
 import ./ranking { Bid, Join, Sherd, bid, no_bid, nobody, other_of, score_of }
 import ./shares { Layout, Outbox }
@@ -45,44 +46,39 @@ pub fn final_offers(
   solo_limit: Size = default_solo_limit,
   least_tier: Size = tiers.default_least_tier,
 ) -> List<Bid> fails tiers.Senseless {
+  claim succeeds == ranking.are_sensible(layout.sherd_count, joins)
+  claim if succeeds { result.size == layout.sherd_count }
+
   // A bad list is refused before any memory is set aside for the sherds.
   var planner = tiers.Planner.new(layout.sherd_count, joins, least_tier)
-  first = planner.first()
-  var dealt =
-    candidates.deal(layout, joins, hand => first.checked_joins(hand, u32(layout.sherd_count)))
+  var dealt = Deal.first(layout, joins, planner.first())
 
   var offers = parallel.filled_by(layout.sherd_count, _ => no_bid)
   var paired = SherdSet.new(layout.sherd_count)
   loop {
-    match_tier(layout, edit dealt, edit offers, edit paired, solo_limit)
+    match_tier(dealt, edit offers, edit paired, solo_limit)
     tier = planner.next(paired) else return offers
-    dealt = candidates.deal(layout, joins, hand => tier.open_joins(hand, paired))
+    dealt = Deal.later(layout, joins, tier, paired)
   }
 }
 
 // Runs the suitor algorithm on the joins that were dealt, and adds those that it pairs to `paired`.
-fn match_tier(
-  layout: Layout,
-  edit dealt: List<Outbox<Join>>,
-  edit offers: [Bid],
-  edit paired: SherdSet,
-  solo_limit: Size,
-) {
-  opening.pair_first_choices(layout, dealt, edit offers, edit paired)
-  var suitors = still_single(layout, edit dealt, paired)
+fn match_tier(take dealt: Deal, edit offers: [Bid], edit paired: SherdSet, solo_limit: Size) {
+  layout = dealt.layout
+  opening.pair_first_choices(layout, dealt.outboxes, edit offers, edit paired)
+  var suitors = suitors_of(layout, open_ends(dealt, paired))
   court(layout, edit suitors, edit offers, solo_limit)
   winners = parallel.filled_by(suitors.size, share => suitors[share].winners(layout, share, offers))
   for share, members in winners { paired.add_share(layout.first_of(share), members) }
 }
 
-// Returns each share's suitors after the opening round. It empties `dealt` before it builds their
-// rows, so that the two don't take up memory together.
-fn still_single(layout: Layout, edit dealt: List<Outbox<Join>>, paired: SherdSet) -> List<Suitors> {
-  ends = parallel.filled_by(layout.share_count(), share => {
-    candidates.still_open(layout, dealt, share, paired)
-  })
+// Returns each share's joins after the opening round. It takes `dealt`, so that that doesn't take
+// up memory together with the rows.
+fn open_ends(take dealt: Deal, paired: SherdSet) -> List<List<Join>> {
+  parallel.filled_by(dealt.layout.share_count(), share => dealt.still_open(share, paired))
+}
 
-  dealt.clear()
+fn suitors_of(layout: Layout, take ends: List<List<Join>>) -> List<Suitors> {
   parallel.filled_by(ends.size, share => Suitors.new(layout, share, ends[share]))
 }
 

@@ -22,14 +22,10 @@ test "any timing gives the greedy method's pairs" (seed: Int) {
   graph = random_graph(edit rng, 40)
   layout = Layout { sherd_count: graph.sherd_count, share_bits: rng.below(5) }
 
-  dealt = candidates.deal(layout, graph.joins, hand => hand.list())
+  dealt = Deal.first(layout, graph.joins, tiers.all_joins)
   var suitors = List.filled_by(
     layout.share_count(),
-    share => Suitors.new(
-      layout,
-      share,
-      candidates.still_open(layout, dealt, share, SherdSet.new(graph.sherd_count)),
-    ),
+    share => Suitors.new(layout, share, dealt.still_open(share, SherdSet.new(graph.sherd_count))),
   )
   var free = suitors.flat_map(own => own.candidates.sherds), in_transit = List<Proposal>()
   var offers = List.filled(graph.sherd_count, no_bid), last_seen = copy offers

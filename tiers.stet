@@ -31,7 +31,7 @@ pub inline fn level_of(join: Join) -> Level { bid(join.score, min(join.a, join.b
 // The joins whose levels are in this range, which includes both ends.
 pub data Tier { lowest: Level, highest: Level } where lowest <= highest
 
-const all_joins = Tier { lowest: 0, highest: u64.max_value() }
+pub const all_joins = Tier { lowest: 0, highest: u64.max_value() }
 
 // Chooses the tiers by a sample of the joins. A misleading sample can cost time, but never changes
 // the answer, since the tiers always cover every level once, in order.
@@ -158,7 +158,7 @@ inline fn side_by_side(a: u16, b: u16, c: u16, d: u16) -> u64 {
 // How many joins ahead to start fetching.
 const prefetch_distance = 1024
 
-spec fn Tier.members(self, joins: [Join]) -> [Join] { joins.filter(join => @has(join)) }
+pub spec fn Tier.members(self, joins: [Join]) -> [Join] { joins.filter(join => @has(join)) }
 
 // Visits this tier's members among the 64 joins from `at` on, which are tested all at once. Each
 // comes with its position among those members.
@@ -244,11 +244,11 @@ const block_size = 1024
 // Returns the joins of this tier that are still open.
 pub simd fn Tier.open_joins(self, joins: [Join], paired: SherdSet) -> List<Join> {
   proved require are_sensible(paired.room, joins)
-  claim result == those_open(@members(joins), paired)
+  claim result == @open_members(joins, paired)
 
   var open = List<Join>(), kept = [Join { a: 0, b: 0, score: 0 }; block_size], at: Size = 0
   while at + block_size <= joins.size {
-    invariant at <= joins.size and open == those_open(@members(joins[..at]), paired)
+    invariant at <= joins.size and open == @open_members(joins[..at], paired)
 
     var half_open = 0
     for group in 0..block_size / 64 {
@@ -259,12 +259,13 @@ pub simd fn Tier.open_joins(self, joins: [Join], paired: SherdSet) -> List<Join>
     }
 
     count = keep_open(edit kept[..half_open], paired)
+    proof three_sieves_make_one(self, joins[at..at + block_size], paired)
     open.extend(kept[..count])
     at += block_size
   }
 
   for i in at..joins.size {
-    invariant open == those_open(@members(joins[..i]), paired)
+    invariant open == @open_members(joins[..i], paired)
 
     if @has(joins[i]) and is_open(joins[i], paired) { open.push(joins[i]) }
   }
@@ -277,8 +278,17 @@ pub spec fn those_half_open(joins: [Join], paired: SherdSet) -> [Join] {
   joins.filter(join => not paired.contains(join.a))
 }
 
-pub spec fn those_open(joins: [Join], paired: SherdSet) -> [Join] {
-  those_half_open(joins, paired).filter(join => not paired.contains(join.b))
+pub spec fn Tier.lets_in(self, join: Join, paired: SherdSet) -> Bool {
+  @has(join) and not paired.contains(join.a) and not paired.contains(join.b)
+}
+
+pub spec fn Tier.open_members(self, joins: [Join], paired: SherdSet) -> [Join] {
+  joins.filter(join => @lets_in(join, paired))
+}
+
+proof fn three_sieves_make_one(tier: Tier, joins: [Join], paired: SherdSet) {
+  claim tier.open_members(joins, paired)
+    == those_half_open(tier.members(joins), paired).filter(join => not paired.contains(join.b))
 }
 
 // Stores a group's half-open members in `kept` from `start` on, and returns where they end.
