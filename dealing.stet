@@ -20,18 +20,16 @@ pub type Deal {
   pub readonly outboxes: List<Outbox<Join>>,
   pub readonly joins: ProofOnly<List<Join>>,
 }
-  claim @joins.size <= 1 << 56 and are_sensible(@layout.sherd_count, @joins)
+  claim are_sensible(@layout.sherd_count, @joins)
   claim every outbox in @outboxes { outbox.share_count() == @layout.share_count() }
   claim every share in 0..@layout.share_count() {
     is_mail_for(@layout, share, inbox(@outboxes, share), @joins)
   }
 
 pub spec fn is_mail_for(layout: Layout, share: Int, mail: [Join], joins: [Join]) -> Bool {
-  mail.size <= 2 * joins.size and every join: Join {
-    mail.has(join)
-      == (layout.share_of(join.a) == share
-        and (joins.has(join)
-          or (layout.share_of(join.b) != share and joins.has(turned_around(join)))))
+  every join: Join {
+    is_a_second_copy = layout.share_of(join.b) != share and joins.has(turned_around(join))
+    mail.has(join) == (layout.share_of(join.a) == share and (joins.has(join) or is_a_second_copy))
   }
 }
 
@@ -122,8 +120,10 @@ pub fn Deal.still_open(self, share: Int, paired: SherdSet) -> List<Join> {
     result.has(join) == (@layout.share_of(join.a) == share and @is_open(join, paired))
   }
 
-  var joins = half_open(@outboxes, share, paired)
-  count = tiers.keep_open(edit joins, paired)
+  var joins = shares.gather(@outboxes, share)
+  half_open = tiers.keep_single(edit joins, paired, join => join.a)
+  joins.truncate(half_open)
+  count = tiers.keep_single(edit joins, paired, join => join.b)
   prove every join: Join {
     joins[..count].has(join)
       == (inbox(@outboxes, share).has(join)
@@ -132,28 +132,6 @@ pub fn Deal.still_open(self, share: Int, paired: SherdSet) -> List<Join> {
   }
 
   from_both_ends(@layout, joins[..count])
-}
-
-fn half_open(outboxes: [Outbox<Join>], share: Int, paired: SherdSet) -> List<Join> {
-  spec mail = inbox(outboxes, share)
-  proved require shares.all_reach(outboxes, share),
-    are_sensible(paired.room, mail),
-    mail.size <= 1 << 57
-  claim result == tiers.those_half_open(mail, paired)
-
-  // No branch could guess this test, so each join is stored, and only counted if it passes.
-  var kept = List.filled(shares.inbox_size(outboxes, share), Join { a: 0, b: 0, score: 0 })
-  var count = 0
-  shares.each_item(outboxes, share, (done, join) => {
-    invariant 0 <= count <= done <= mail.size and kept.size == mail.size
-    invariant kept[..count] == tiers.those_half_open(mail[..done], paired)
-
-    kept[count] = join
-    count += Int(not paired.has(join.a))
-  })
-
-  kept.truncate(count)
-  kept
 }
 
 // Adds the other end of each join that's within one share.

@@ -19,7 +19,7 @@ test "just the sherds that are each other's first choice are paired" (seed: Int)
   layout = Layout { sherd_count: graph.sherd_count, share_bits: rng.between(2, 8) }
   var offers = List.filled(graph.sherd_count, no_bid), paired = SherdSet.new(graph.sherd_count)
   dealt = Deal.first(layout, graph.joins, tiers.all_joins)
-  pair_first_choices(layout, dealt.outboxes, edit offers, edit paired)
+  pair_first_choices(dealt, edit offers, edit paired)
 
   choices = List.filled_by(graph.sherd_count, sherd => first_choice(graph.joins, sherd))
   for sherd, choice in choices {

@@ -5,7 +5,8 @@
 
 must only panic explicitly
 
-import ./ranking { Sherd, SherdCount }
+import ./ranking { Bid, Sherd, SherdCount }
+import ./sherd_set { SherdSet }
 
 // Below this many sherds, handing a share to a thread would cost more than it saves.
 const min_share_bits = 13
@@ -76,9 +77,63 @@ pub proof fn a_share_is_a_run(layout: Layout, share: Int) {
     layout.owns(share, sherd) == (first <= sherd < first + layout.size_of(share))
   }
 
+  claim sherd_set.is_aligned(first, layout.size_of(share)) by { cases layout.share_bits }
   claim every sherd: Sherd { (layout.share_of(sherd) < share) == (sherd < first) }
   claim every sherd: Sherd {
     if layout.owns(share, sherd) { layout.index_of(sherd) == sherd - first }
+  }
+}
+
+// One share's part of a list that has an item for each sherd.
+pub spec fn Layout.part(self, offers: [Bid], share: Int) -> [Bid] {
+  require offers.size == @sherd_count, 0 <= share < @share_count()
+
+  offers[share * @share_size()..min(share * @share_size() + @share_size(), offers.size)]
+}
+
+pub proof fn each_share_has_a_sherd(layout: Layout) {
+  claim layout.share_count() <= layout.sherd_count and 0 < layout.share_size() <= 1 << 32
+  claim every share in 0..layout.share_count() {
+    0 <= share * layout.share_size() < layout.sherd_count
+  }
+}
+
+pub proof fn a_sherd_is_in_its_part(layout: Layout, offers: [Bid], sherd: Sherd) {
+  require offers.size == layout.sherd_count, sherd < offers.size
+  claim layout.first_of(layout.share_of(sherd)) + layout.index_of(sherd) == sherd
+  claim layout.index_of(sherd) < layout.part(offers, layout.share_of(sherd)).size
+  claim layout.part(offers, layout.share_of(sherd))[layout.index_of(sherd)] == offers[sherd]
+}
+
+// Whether a set has just those of a share's sherds that pass a test, counted from its first.
+pub spec fn Layout.picks(self, share: Int, set: SherdSet, passes: fn(Int) -> Bool) -> Bool {
+  0 <= share < @share_count()
+    and set.room == @size_of(share)
+    and every index in 0..set.room { set.contains(index) == passes(@first_of(share) + index) }
+}
+
+// Adds the members of each share to a set of the whole collection.
+pub fn add_all(layout: Layout, by_share: [SherdSet], edit whole: SherdSet) {
+  proved require whole.room == layout.sherd_count, by_share.size == layout.share_count()
+  proved require every share in 0..by_share.size { by_share[share].room == layout.size_of(share) }
+  claim whole.room == layout.sherd_count
+  claim every sherd in 0..whole.room {
+    whole.contains(sherd)
+      == ((old whole).contains(sherd)
+        or by_share[layout.share_of(u32(sherd))].contains(layout.index_of(u32(sherd))))
+  }
+
+  for share, members in by_share {
+    invariant whole.room == layout.sherd_count
+    invariant every sherd in 0..whole.room {
+      home = layout.share_of(u32(sherd))
+      whole.contains(sherd)
+        == ((old whole).contains(sherd)
+          or (home < share and by_share[home].contains(layout.index_of(u32(sherd)))))
+    }
+
+    proof a_share_is_a_run(layout, share)
+    whole.add_share(layout.first_of(share), members)
   }
 }
 
@@ -389,50 +444,24 @@ pub spec fn Outbox.sent_to(self, share: Int) -> [T] {
   if 0 <= share < @share_count() { @batch_for(share) } else { [] }
 }
 
-pub fn inbox_size<T: Plain + Equal>(outboxes: [Outbox<T>], share: Int) -> Int {
-  proved require all_reach(outboxes, share)
-  proved require inbox(outboxes, share).size <= Int.max_value()
-  claim result == inbox(outboxes, share).size
-
-  outboxes.sum(outbox => outbox.batch_for(share).size)
-}
-
-// Visits each item of a share's inbox, with its position there.
-pub inline fn each_item<T: Plain + Equal>(outboxes: [Outbox<T>], share: Int, visit: fn(Int, T)) {
-  proved require all_reach(outboxes, share)
-
-  var done = 0
-  for sender, outbox in outboxes {
-    invariant done == inbox(outboxes[..sender], share).size
-
-    // The batches lie far apart, so the processor can't tell which one comes next.
-    if outboxes.get(sender + 4) is some(later) { later.bounds.prefetch(share) }
-    next_batch = outboxes[min(sender + 1, outboxes.size - 1)].batch_for(share)
-    prove inbox(outboxes, share)
-      == inbox(outboxes[..sender], share)
-        + outbox.batch_for(share)
-        + inbox(outboxes[sender + 1..], share)
-    for i, item in outbox.batch_for(share) {
-      invariant done == inbox(outboxes[..sender], share).size + i
-
-      next_batch.prefetch(i)
-      prove inbox(outboxes, share).get(done) == item
-      visit(done, item)
-      done += 1
-    }
-  }
-}
-
 pub fn gather<T: Plain + Equal>(outboxes: [Outbox<T>], share: Int) -> List<T> {
   proved require all_reach(outboxes, share)
   claim result == inbox(outboxes, share)
 
-  var items = List<T>()
-  each_item(outboxes, share, (done, item) => {
-    invariant 0 <= done <= inbox(outboxes, share).size and items == inbox(outboxes, share)[..done]
+  var items = List<T>(), size: u32 = 0
+  for outbox in outboxes { size = size +% u32.wrap(outbox.batch_for(share).size) }
+  items.reserve_exact(size)  // This is only a hint, so it does no harm if the sum has wrapped.
+  for sender, outbox in outboxes {
+    invariant items == inbox(outboxes[..sender], share)
 
-    items.push(item)
-  })
+    // The batches lie far apart, so the processor can't tell which one comes next.
+    if outboxes.get(sender + 1) is some(next) { fetch_front(next.batch_for(share)) }
+    items.extend(outbox.batch_for(share))
+  }
 
   items
+}
+
+inline fn fetch_front<T: Plain>(batch: [T]) {
+  for i in 0..min(batch.size, 256) by 5 { batch.prefetch(i) }
 }

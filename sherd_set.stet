@@ -155,31 +155,57 @@ pub simd fn SherdSet.size(self) -> Size {
   count
 }
 
-// Visits the members in order, each with its rank.
-pub inline fn SherdSet.each_member(self, visit: fn(Int, Sherd)) {
-  var rank = 0
+// Returns the members in order.
+pub fn SherdSet.members(self) -> List<Sherd> {
+  claim result == @members_below(64 * @room.ceil_div(64))
+  claim result.size == @rank(@room)
+
+  var members = List<Sherd>()
+  members.reserve_exact(@size())
   for i, word in @words {
-    invariant rank == @rank(64 * i)
+    invariant members == @members_below(64 * i)
 
     var left = word
     spec var from = 64 * i
     while left != 0 {
-      invariant 64 * i <= from <= 64 * i + 64 and rank == @rank(from)
+      invariant 64 * i <= from <= 64 * i + 64 and members == @members_below(from)
       invariant every k in 0..64 {
         has_bit(left, k) == (64 * i + k >= from and has_bit(word, k))
       }
 
       member = 64 * i + masks.first_set_bit(left)
-      proof rank_skips_a_gap(self, from, member)
-      prove @contains(member) and rank == @rank(member)
-      visit(rank, u32(member))
-      rank += 1
+      proof members_skip_a_gap(self, from, member)
+      prove @contains(member)
+      members.push(u32(member))
       spec from = member + 1
       left = masks.clear_first_set_bit(left)
     }
 
-    proof rank_skips_a_gap(self, from, 64 * i + 64)
+    proof members_skip_a_gap(self, from, 64 * i + 64)
   }
+
+  proof rank_skips_a_gap(self, @room, 64 * @words.size)
+  members
+}
+
+pub spec fn SherdSet.members_below(self, end: Int) -> [Sherd] {
+  claim result.size == @rank(end)
+  claim every k, member in result { member < end and @contains(member) and @rank(member) == k }
+  claim every sherd in 0..end {
+    if @contains(sherd) { result.has(u32(sherd)) }
+  }
+
+  if end <= 0 { return [] }
+  if @contains(end - 1) {
+    @members_below(end - 1) + [u32(end - 1)]
+  } else {
+    @members_below(end - 1)
+  }
+}
+
+proof fn members_skip_a_gap(set: SherdSet, from: Int, to: Int) {
+  require from <= to, every sherd in from..to { not set.contains(sherd) }
+  claim set.members_below(to) == set.members_below(from)
 }
 
 // Numbers a set's members from 0, so that a list can have an item for each of them and no gaps.

@@ -1,9 +1,3 @@
-fn SherdSet.members(self) -> List<Sherd> {
-  var members = List<Sherd>()
-  @each_member((_, sherd) => members.push(sherd))
-  members
-}
-
 test "a set has just what was added, and numbers it in order" (added: List<u8>) {
   var set = SherdSet.new(256)
   for sherd in added { set.add(sherd) }

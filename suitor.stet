@@ -65,7 +65,7 @@ pub fn final_offers(
 // Runs the suitor algorithm on the joins that were dealt, and adds those that it pairs to `paired`.
 fn match_tier(take dealt: Deal, edit offers: [Bid], edit paired: SherdSet, solo_limit: Size) {
   layout = dealt.layout
-  opening.pair_first_choices(layout, dealt.outboxes, edit offers, edit paired)
+  opening.pair_first_choices(dealt, edit offers, edit paired)
   var suitors = suitors_of(layout, open_ends(dealt, paired))
   court(layout, edit suitors, edit offers, solo_limit)
   winners = parallel.filled_by(suitors.size, share => suitors[share].winners(layout, share, offers))

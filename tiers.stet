@@ -7,7 +7,7 @@
 must only panic explicitly
 
 import masks
-import ./ranking { Join, SherdCount, are_sensible, bid, other_of, score_of }
+import ./ranking { Join, Sherd, SherdCount, are_sensible, bid, other_of, score_of }
 import ./sherd_set { SherdSet }
 
 // A tier with fewer joins than this wouldn't repay its fixed costs.
@@ -258,7 +258,7 @@ pub simd fn Tier.open_joins(self, joins: [Join], paired: SherdSet) -> List<Join>
       half_open = @keep_half_open(joins, at + 64 * group, paired, edit kept, half_open)
     }
 
-    count = keep_open(edit kept[..half_open], paired)
+    count = keep_single(edit kept[..half_open], paired, join => join.b)
     proof three_sieves_make_one(self, joins[at..at + block_size], paired)
     open.extend(kept[..count])
     at += block_size
@@ -274,7 +274,7 @@ pub simd fn Tier.open_joins(self, joins: [Join], paired: SherdSet) -> List<Join>
 }
 
 // The joins whose `a` is still single.
-pub spec fn those_half_open(joins: [Join], paired: SherdSet) -> [Join] {
+spec fn those_half_open(joins: [Join], paired: SherdSet) -> [Join] {
   joins.filter(join => not paired.contains(join.a))
 }
 
@@ -319,20 +319,25 @@ inline fn Tier.keep_half_open(
   end
 }
 
-// Moves the joins whose `b` is still single to the front, with no branch, and returns their number.
-pub inline fn keep_open(edit half_open: [Join], paired: SherdSet) -> Size {
-  proved require every join in half_open { join.b < paired.room }
-  claim result <= half_open.size
-  claim half_open[..result] == (old half_open).filter(join => not paired.contains(join.b))
+// Moves the joins whose `end` is still single to the front, and returns their number.
+pub inline fn keep_single(
+  edit joins: [Join],
+  paired: SherdSet,
+  end: pure fn(Join) -> Sherd,
+) -> Size {
+  proved require every join in joins { end(join) < paired.room }
+  claim result <= joins.size
+  claim joins[..result] == (old joins).filter(join => not paired.contains(end(join)))
 
+  // No branch could guess this test, so each join is stored, and only counted if it passes.
   var count = 0
-  for i in 0..half_open.size {
-    invariant 0 <= count <= i and half_open[i..] == (old half_open)[i..]
-    invariant half_open[..count] == (old half_open)[..i].filter(join => not paired.contains(join.b))
+  for i in 0..joins.size {
+    invariant 0 <= count <= i and joins[i..] == (old joins)[i..]
+    invariant joins[..count] == (old joins)[..i].filter(join => not paired.contains(end(join)))
 
-    join = half_open[i]
-    half_open[count] = join
-    count += Int(not paired.has(join.b))
+    join = joins[i]
+    joins[count] = join
+    count += Int(not paired.has(end(join)))
   }
 
   count
