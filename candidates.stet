@@ -1,110 +1,169 @@
 // Each sherd's candidates in one tier, best first, in flat arrays that belong to its share.
-import ./ranking { Bid, Join, Sherd, bid, no_bid }
+
+must only panic explicitly
+
+import ./ranking { Bid, Join, Sherd, bid, join_of, no_bid, nobody }
+import ./rows { Rows }
 import ./shares { Layout }
 import ./sherd_set { Numbering, SherdSet }
 
-// One share's candidates. Only the sherds that have some get a row of `bids`, which ends with
-// `no_bid`.
+// One share's candidates. Only the sherds that have some get a row.
 pub type Candidates {
+  pub readonly layout: Layout,
+  pub readonly share: Int,
   pub readonly sherds: List<Sherd>,  // whose row each is
-  rows: Numbering,
-  bids: List<Bid>,
-  cursors: List<Cursor>,
+  numbering: Numbering,
+  rows: Rows,
+  pub readonly ends: ProofOnly<List<Join>>,  // the joins whose `a` is in this share
+  aims: ProofOnly<List<Bid?>>,               // what `take_best` last returned for each row
+}
+  claim 0 <= @share < @layout.share_count() and @numbering.set.room == @layout.size_of(@share)
+  claim @rows.count() == @sherds.size and @aims.size == @sherds.size
+  claim every row, sherd in @sherds {
+    @layout.owns(@share, sherd) and row_of(sherd, @layout, @numbering) == row
+  }
+  // A row has only its sherd's joins, and has all of those that are below its aim.
+  claim every row, sherd in @sherds {
+    every wanted in @rows.untried(row) {
+      @ends.has(join_of(sherd, wanted)) and wanted <= (@aims[row] else wanted)
+    }
+  }
+  claim every join in @ends {
+    row = row_of(join.a, @layout, @numbering)
+    wanted = bid(join.score, join.b)
+    @sherds.get(row) == join.a
+      and row < @aims.size
+      and (@rows.untried(row).has(wanted) or (@aims[row] is some(aim) and wanted >= aim))
+  }
+
+spec fn row_of(sherd: Sherd, layout: Layout, numbering: Numbering) -> Int {
+  numbering.set.rank(layout.index_of(sherd))
 }
 
-// A row's best candidate that hasn't been tried yet, and its position in `bids`. With the copy, a
-// chain of displacements has one cache miss less to wait for at each link.
-data Cursor { best: Bid, position: Int }
+// The candidate that a sherd has got down to. That's none before its first, and `no_bid` once it
+// has run out.
+pub spec fn Candidates.aim(self, sherd: Sherd) -> Bid? {
+  row = row_of(sherd, @layout, @numbering)
+  if @sherds.get(row) == sherd { @aims[row] } else { no_bid }
+}
 
-// `ends` has the joins whose `a` is in this share.
+// This falls whenever a sherd that hasn't run out takes a candidate.
+pub spec fn Candidates.steps_left(self) -> Int {
+  claim result >= 0
+
+  @rows.steps_left() + @aims.count(aim => aim != no_bid)
+}
+
 pub fn Candidates.new(layout: Layout, share: Int, ends: [Join]) -> Candidates {
+  proved require 0 <= share < layout.share_count()
+  proved require every join in ends { layout.owns(share, join.a) and join.b != nobody }
+  claim result.layout == layout and result.share == share and result.ends == ends
+  claim every sherd: Sherd {
+    result.aim(sherd) == if result.sherds.has(sherd) { none } else { some(no_bid) }
+  }
+
+  present = indexes_in(layout, share, ends)
+  numbering = Numbering.new(present)
+  sherds = sherds_at(layout, share, present)
+  homes = ends.map(join => u32(numbering.of(layout.index_of(join.a))))
+  prove every i, join in ends { sherds.get(homes[i]) == join.a }
+
+  rows = Rows.new(sherds.size, ends, homes)
+  Candidates {
+    layout,
+    share,
+    sherds,
+    numbering,
+    rows,
+    ends: proof_only(ends),
+    aims: proof_only(no_aims(rows.count())),
+  }
+}
+
+spec fn no_aims(count: Int) -> List<Bid?> { range_list(0, count).map(_ => none) }
+
+inline fn indexes_in(layout: Layout, share: Int, ends: [Join]) -> SherdSet {
+  proved require 0 <= share < layout.share_count(),
+    every join in ends { layout.owns(share, join.a) }
+  claim result.room == layout.size_of(share)
+  claim every join in ends { result.contains(layout.index_of(join.a)) }
+
+  proof shares.a_share_is_a_run(layout, share)
   var present = SherdSet.new(layout.size_of(share))
-  for join in ends { present.add(layout.index_of(join.a)) }
-  rows = Numbering.new(present)
+  for done, join in ends {
+    invariant present.room == layout.size_of(share)
+    invariant every earlier in ends[..done] { present.contains(layout.index_of(earlier.a)) }
 
-  var next = List.filled(present.size(), 0), sherds = List<Sherd>.filled(next.size, 0)
-  for join in ends {
-    row = rows.of(layout.index_of(join.a))
-    next[row] += 1
-    sherds[row] = join.a
+    present.add(layout.index_of(join.a))
   }
 
-  // Each position starts at the end of its row, and moves back as the row is filled.
-  var size = 0
-  for edit position in next {
-    position += size
-    size = position + 1
-  }
-
-  var bids = List.filled(size, no_bid)
-  for join in ends {
-    edit position = next[rows.of(layout.index_of(join.a))]
-    position -= 1
-
-    // This is enough to sort a row of one or two, as nearly all are, and it takes no branch.
-    (newest, best) = (bid(join.score, join.b), bids[position + 1])
-    (bids[position], bids[position + 1]) = (max(newest, best), min(newest, best))
-  }
-
-  cursors = List.filled_by(next.size, row => {
-    start = next[row]
-    end = if row + 1 < next.size { next[row + 1] } else { size }
-    if end - 1 - start > 2 { sort_best_first(edit bids[start..end - 1]) }
-    Cursor { best: bids[start], position: start }
-  })
-
-  Candidates { sherds, rows, bids, cursors }
+  present
 }
 
-// Most rows are short, and a usual sort would spend its time on branches that it guessed wrong.
-inline fn sort_best_first(edit row: [Bid]) {
-  if row.size <= 4 {
-    sort_short<4>(edit row)
-  } else if row.size <= 8 {
-    sort_short<8>(edit row)
-  } else if row.size <= 16 {
-    sort_short<16>(edit row)
-  } else {
-    row.sort_with((x, y) => x > y)
+fn sherds_at(layout: Layout, share: Int, indexes: SherdSet) -> List<Sherd> {
+  proved require 0 <= share < layout.share_count(), indexes.room == layout.size_of(share)
+  claim result.size <= nobody
+  claim every row, sherd in result {
+    layout.owns(share, sherd) and indexes.rank(layout.index_of(sherd)) == row
   }
-}
 
-// An insertion sort that never stops early, and so needs no branches.
-inline fn sort_short<n>(edit row: [Bid]) {
-  require row.size <= n
-
-  var sorted = [no_bid; n]
-  for next in row {
-    var sinking = next
-    for k in 0..n {
-      (sorted[k], sinking) = (max(sorted[k], sinking), min(sorted[k], sinking))
+  claim every sherd: Sherd {
+    if layout.owns(share, sherd) and indexes.contains(layout.index_of(sherd)) {
+      result.get(indexes.rank(layout.index_of(sherd))) == sherd
     }
   }
 
-  row.copy_from(sorted[..row.size])
+  proof shares.a_share_is_a_run(layout, share)
+  first = layout.first_of(share)
+  indexes.members().map(index => u32(first + index))
 }
 
 // Starts to fetch where a sherd has got to in its row, which `prefetch_row` will need.
-pub inline fn Candidates.prefetch_cursor(self, index: u32) { @cursors.prefetch(@rows.of(index)) }
+pub inline fn Candidates.prefetch_cursor(self, sherd: Sherd) {
+  proved require @aim(sherd) != no_bid
 
-pub inline fn Candidates.prefetch_row(self, index: u32) {
-  @bids.prefetch(@cursors[@rows.of(index)].position + 1)
+  @rows.prefetch_cursor(@row(sherd))
 }
 
-// Returns the best untried candidate of the share's sherd at `index`, which then counts as tried.
-// The sherd has to have a row.
-pub inline fn Candidates.take_best(edit self, index: u32) -> Bid? {
-  edit cursor = @cursors[@rows.of(index)]
-  if cursor.best == no_bid { none } else { cursor.advance(@bids) }
+pub inline fn Candidates.prefetch_row(self, sherd: Sherd) {
+  proved require @aim(sherd) != no_bid
+
+  @rows.prefetch_bids(@row(sherd))
 }
 
-// Visits each sherd with its best candidate, which then counts as tried. None may have been yet.
-pub inline fn Candidates.take_each_best(edit self, visit: fn(Sherd, Bid)) {
-  for row, sherd in @sherds { visit(sherd, @cursors[row].advance(@bids)) }
+inline fn Candidates.row(self, sherd: Sherd) -> Int {
+  proved require @aim(sherd) != no_bid
+  claim result == row_of(sherd, @layout, @numbering) and @sherds.get(result) == sherd
+
+  proof shares.a_share_is_a_run(@layout, @share)
+  @numbering.of(@layout.index_of(sherd))
 }
 
-// Moves on to the next candidate, and returns the one that it was at.
-inline fn Cursor.advance(edit self, bids: [Bid]) -> Bid {
-  @position += 1
-  replace(edit @best, bids[@position])
+pub spec fn Candidates.is_for_the_same_joins(self, other: Candidates) -> Bool {
+  @layout == other.layout
+    and @share == other.share
+    and @sherds == other.sherds
+    and @ends == other.ends
+}
+
+// Whether `next` is a sherd's next candidate after `last`, or is `no_bid` and it has no more.
+pub spec fn is_next(ends: [Join], sherd: Sherd, last: Bid?, next: Bid) -> Bool {
+  (next == no_bid or ends.has(join_of(sherd, next))) and every join in ends {
+    if join.a == sherd and bid(join.score, join.b) > next {
+      last is some(aim) and bid(join.score, join.b) >= aim
+    }
+  }
+}
+
+// Returns a sherd's best untried candidate, which then counts as tried, or `no_bid` if it has none.
+pub inline fn Candidates.take_best(edit self, sherd: Sherd) -> Bid {
+  proved require @aim(sherd) != no_bid
+  claim @is_for_the_same_joins(old self) and @steps_left() < (old self).steps_left()
+  claim @aim(sherd) == result and is_next(@ends, sherd, (old self).aim(sherd), result)
+  claim every other: Sherd { other == sherd or @aim(other) == (old self).aim(other) }
+
+  row = @row(sherd)
+  best = @rows.take_best(row)
+  @aims = proof_only(@aims.with_item_at(row, best))
+  best
 }

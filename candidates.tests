@@ -1,11 +1,13 @@
-import random
 import ./dealing { Deal }
 import ./tiers
 
-fn Candidates.take_all(edit self, index: u32) -> List<Bid> {
+fn Candidates.take_all(edit self, sherd: Sherd) -> List<Bid> {
   var row = List<Bid>()
-  while @take_best(index) is some(best) { row.push(best) }
-  row
+  loop {
+    best = @take_best(sherd)
+    if best == no_bid { return row }
+    row.push(best)
+  }
 }
 
 test "a join is a candidate of both its sherds, and the best comes first" {
@@ -23,17 +25,7 @@ test "a join is a candidate of both its sherds, and the best comes first" {
   )
   expect by_share[0].take_all(0) == [bid(5, 2), bid(5, 3)]
   expect by_share[0].sherds == [0]
-  expect by_share[1].take_all(0) == [bid(9, 3), bid(5, 0)]
-  expect by_share[1].take_all(1) == [bid(9, 2), bid(5, 0)]
-  expect by_share[0].take_best(0) is none
-}
-
-test "a row of any length is sorted best first" (seed: Int) {
-  var rng = random.new(seed)
-  for size in 0..20 {
-    var row = List.filled_by(size, _ => if rng.chance(0.3) { bid(0, 1) } else { rng.next() })
-    expected = row.sorted().reversed()
-    sort_best_first(edit row)
-    expect row == expected
-  }
+  expect by_share[1].take_all(2) == [bid(9, 3), bid(5, 0)]
+  expect by_share[1].take_all(3) == [bid(9, 2), bid(5, 0)]
+  expect by_share[0].take_best(0) == no_bid
 }

@@ -134,7 +134,10 @@ fn court(layout: Layout, edit suitors: [Suitors], edit offers: [Bid], solo_limit
 fn Suitors.propose_first(edit self, layout: Layout) {
   var proposals = List<Proposal>()
   proposals.reserve(@candidates.sherds.size)
-  @candidates.take_each_best((suitor, wanted) => proposals.push(Proposal.new(suitor, wanted)))
+  for suitor in copy @candidates.sherds {
+    proposals.push(Proposal.new(suitor, @candidates.take_best(suitor)))
+  }
+
   @proposals.fill(layout, proposals, proposal => proposal.to)
 }
 
@@ -147,15 +150,12 @@ fn Suitors.propose(edit self, layout: Layout, take free: List<Sherd>, offers: [B
   while not free.is_empty() {
     hopes.clear()
     for i, suitor in free {
-      if free.get(i + 2 * prefetch_distance) is some(later) {
-        @candidates.prefetch_cursor(layout.index_of(later))
-      }
+      if free.get(i + 2 * prefetch_distance) is some(later) { @candidates.prefetch_cursor(later) }
 
-      if free.get(i + prefetch_distance) is some(later) {
-        @candidates.prefetch_row(layout.index_of(later))
-      }
+      if free.get(i + prefetch_distance) is some(later) { @candidates.prefetch_row(later) }
 
-      wanted = @candidates.take_best(layout.index_of(suitor)) else continue
+      wanted = @candidates.take_best(suitor)
+      if wanted == no_bid { continue }
       hopes.push(Proposal.new(suitor, wanted))
     }
 
@@ -220,7 +220,8 @@ inline fn propose_directly(
   edit offers: [Bid],
 ) -> Sherd {
   edit own = suitors[layout.share_of(suitor)]
-  wanted = own.candidates.take_best(layout.index_of(suitor)) else return nobody
+  wanted = own.candidates.take_best(suitor)
+  if wanted == no_bid { return nobody }
   consider(edit offers[other_of(wanted)], bid(score_of(wanted), suitor))
 }
 
