@@ -54,13 +54,18 @@ pub spec fn Candidates.steps_left(self) -> Int {
   @rows.steps_left() + @aims.count(aim => aim != no_bid)
 }
 
+// Whether no candidate has been tried yet.
+pub spec fn Candidates.is_new(self) -> Bool {
+  every sherd: Sherd {
+    @aim(sherd) == if @sherds.has(sherd) { none } else { some(no_bid) }
+  }
+}
+
 pub fn Candidates.new(layout: Layout, share: Int, ends: [Join]) -> Candidates {
   proved require 0 <= share < layout.share_count()
   proved require every join in ends { layout.owns(share, join.a) and join.b != nobody }
   claim result.layout == layout and result.share == share and result.ends == ends
-  claim every sherd: Sherd {
-    result.aim(sherd) == if result.sherds.has(sherd) { none } else { some(no_bid) }
-  }
+  claim result.is_new()
 
   present = indexes_in(layout, share, ends)
   numbering = Numbering.new(present)
@@ -155,12 +160,18 @@ pub spec fn is_next(ends: [Join], sherd: Sherd, last: Bid?, next: Bid) -> Bool {
   }
 }
 
+// Whether all that has changed is that one sherd has taken its `next` candidate.
+pub spec fn Candidates.has_moved_on(self, before: Candidates, sherd: Sherd, next: Bid) -> Bool {
+  @is_for_the_same_joins(before)
+    and @aim(sherd) == next
+    and is_next(@ends, sherd, before.aim(sherd), next)
+    and every other: Sherd { other == sherd or @aim(other) == before.aim(other) }
+}
+
 // Returns a sherd's best untried candidate, which then counts as tried, or `no_bid` if it has none.
 pub inline fn Candidates.take_best(edit self, sherd: Sherd) -> Bid {
   proved require @aim(sherd) != no_bid
-  claim @is_for_the_same_joins(old self) and @steps_left() < (old self).steps_left()
-  claim @aim(sherd) == result and is_next(@ends, sherd, (old self).aim(sherd), result)
-  claim every other: Sherd { other == sherd or @aim(other) == (old self).aim(other) }
+  claim @has_moved_on(old self, sherd, result) and @steps_left() < (old self).steps_left()
 
   row = @row(sherd)
   best = @rows.take_best(row)

@@ -37,3 +37,10 @@ pub spec fn is_settled(join: Join, offers: [Bid]) -> Bool {
   ranking.is_known(offers.size, join)
     and (offers[join.a] >= bid(join.score, join.b) or offers[join.b] >= bid(join.score, join.a))
 }
+
+// Whether the sherds that hold offers are paired by these joins, and all of those are settled.
+pub spec fn are_final(joins: [Join], offers: [Bid]) -> Bool {
+  (every join in joins { is_settled(join, offers) }) and every sherd: Sherd {
+    if sherd < offers.size and offers[sherd] != no_bid { is_paired_by(joins, offers, sherd) }
+  }
+}

@@ -444,6 +444,48 @@ pub spec fn Outbox.sent_to(self, share: Int) -> [T] {
   if 0 <= share < @share_count() { @batch_for(share) } else { [] }
 }
 
+// Whether an outbox has just the items that pass a test, each once, in its addressee's batch.
+pub spec fn Outbox.carries(
+  self,
+  layout: Layout,
+  addressee: fn(T) -> Sherd,
+  is_sent: fn(T) -> Bool,
+) -> Bool {
+  @share_count() == layout.share_count() and every share in 0..@share_count() {
+    has_no_repeats(@sent_to(share)) and every item: T {
+      @sent_to(share).has(item) == (is_sent(item) and layout.share_of(addressee(item)) == share)
+    }
+  }
+}
+
+pub proof fn all_mail_arrives_once<T: Plain + Equal>(
+  layout: Layout,
+  outboxes: [Outbox<T>],
+  share: Int,
+  addressee: fn(T) -> Sherd,
+  sender_of: fn(T) -> Int,
+  is_sent: fn(T) -> Bool,
+) {
+  require 0 <= share < layout.share_count()
+  require every sender, outbox in outboxes {
+    outbox.carries(layout, addressee, item => is_sent(item) and sender_of(item) == sender)
+  }
+
+  claim has_no_repeats(inbox(outboxes, share))
+  claim every item: T {
+    inbox(outboxes, share).has(item)
+      == (is_sent(item)
+        and 0 <= sender_of(item) < outboxes.size
+        and layout.share_of(addressee(item)) == share)
+  }
+
+  if outboxes.size > 0 {
+    last = outboxes.size - 1
+    all_mail_arrives_once(layout, outboxes[..last], share, addressee, sender_of, is_sent)
+    prove inbox(outboxes, share) == inbox(outboxes[..last], share) + outboxes[last].sent_to(share)
+  }
+}
+
 pub fn gather<T: Plain + Equal>(outboxes: [Outbox<T>], share: Int) -> List<T> {
   proved require all_reach(outboxes, share)
   claim result == inbox(outboxes, share)

@@ -6,38 +6,25 @@
 // offers are mutual, and they're the greedy method's pairs.
 //
 // The joins are let in by tiers (tiers.stet), and the algorithm runs to its end on each. A tier's
-// first round has a faster form of its own (opening.stet).
-//
-// The work goes in rounds of two steps. First every share sends out proposals for its free suitors.
-// Then every share considers the proposals to its own sherds, and sends the losers back. In each
-// step a thread writes only what belongs to its share, so there are no locks. Between rounds every
-// free suitor is in an outbox of rejections, so counting those tells whether any work is left.
+// first round has a faster form of its own (opening.stet), and court.stet plays the others.
+
+must only panic explicitly
+
 import parallel
 import ./candidates { Candidates }
+import ./court
 import ./dealing { Deal }
 import ./opening
-import ./ranking { Bid, Join, Sherd, bid, no_bid, nobody, other_of, score_of }
-import ./shares { Layout, Outbox }
+import ./pairing { are_open, is_paired_by, is_settled, mirrors, only_adds_pairs }
+import ./proposals { prefetch_distance }
+import ./ranking { Bid, Join, Sherd, are_sensible, bid, join_of, lists, no_bid, turned_around }
+import ./shares { Layout }
 import ./sherd_set { SherdSet }
-import ./tiers
+import ./tiers { Tier, level_of }
 
 // A round has a fixed cost, and a chain of displacements moves only one link in each. Millions of
 // sherds can form one chain, so once there are this few free suitors, one thread follows them all.
 const default_solo_limit = 8192
-
-// How many items ahead a loop starts to fetch memory that it will read at random.
-const prefetch_distance = 24
-
-data Proposal { to: Sherd, from: Sherd, score: u32 }
-
-inline fn Proposal.new(suitor: Sherd, wanted: Bid) -> Proposal {
-  Proposal { to: other_of(wanted), from: suitor, score: score_of(wanted) }
-}
-
-inline fn Proposal.offer(self) -> Bid { bid(@score, @from) }
-
-// The side of a share that makes proposals.
-type Suitors { candidates: Candidates, proposals: Outbox<Proposal> }
 
 // Returns the offer that each sherd ends up with, unless some join makes no sense.
 pub fn final_offers(
@@ -46,191 +33,211 @@ pub fn final_offers(
   solo_limit: Size = default_solo_limit,
   least_tier: Size = tiers.default_least_tier,
 ) -> List<Bid> fails tiers.Senseless {
-  claim succeeds == ranking.are_sensible(layout.sherd_count, joins)
-  claim if succeeds { result.size == layout.sherd_count }
+  claim succeeds == are_sensible(layout.sherd_count, joins)
+  claim if succeeds {
+    result.size == layout.sherd_count and pairing.are_final(joins, result)
+  }
 
   // A bad list is refused before any memory is set aside for the sherds.
   var planner = tiers.Planner.new(layout.sherd_count, joins, least_tier)
-  var dealt = Deal.first(layout, joins, planner.first())
+  var tier = planner.first()
+  var dealt = Deal.first(layout, joins, tier)
 
-  var offers = parallel.filled_by(layout.sherd_count, _ => no_bid)
-  var paired = SherdSet.new(layout.sherd_count)
+  var offers = no_offers(layout.sherd_count), paired = SherdSet.new(layout.sherd_count)
   loop {
+    invariant offers.size == layout.sherd_count and mirrors(paired, offers)
+    invariant are_final_down_to(tier.highest + 1, joins, offers)
+    invariant dealt.layout == layout and are_let_in(tier, joins, offers, dealt.joins)
+    invariant tier.lowest == planner.levels_left() and are_sensible(paired.room, planner.sample)
+    decreases tier.lowest
+
+    spec (before, open) = (offers, dealt.joins)
     match_tier(dealt, edit offers, edit paired, solo_limit)
+    proof a_tier_is_final(tier, joins, open, before, offers)
     tier = planner.next(paired) else return offers
     dealt = Deal.later(layout, joins, tier, paired)
   }
 }
 
+fn no_offers(count: Size) -> List<Bid> {
+  claim result.size == count and every offer in result { offer == no_bid }
+
+  parallel.filled_by(count, _ => no_bid)
+}
+
+// Whether the joins from this level up are settled, and no lower one has been taken.
+spec fn are_final_down_to(level: Int, joins: [Join], offers: [Bid]) -> Bool {
+  (every join in joins { level_of(join) < level or is_settled(join, offers) })
+    and every sherd: Sherd {
+      if sherd < offers.size and offers[sherd] != no_bid {
+        is_paired_by(joins, offers, sherd) and level_of(join_of(sherd, offers[sherd])) >= level
+      }
+    }
+}
+
+// Whether `open` has just those of a tier's joins that are between two singles.
+spec fn are_let_in(tier: Tier, joins: [Join], offers: [Bid], open: [Join]) -> Bool {
+  every join: Join {
+    open.has(join)
+      == (joins.has(join)
+        and tier.has(join)
+        and offers.get(join.a) == no_bid
+        and offers.get(join.b) == no_bid)
+  }
+}
+
 // Runs the suitor algorithm on the joins that were dealt, and adds those that it pairs to `paired`.
 fn match_tier(take dealt: Deal, edit offers: [Bid], edit paired: SherdSet, solo_limit: Size) {
+  proved require offers.size == dealt.layout.sherd_count,
+    mirrors(paired, offers),
+    are_open(dealt.joins, offers)
+  claim mirrors(paired, offers) and only_adds_pairs(old offers, offers, (old dealt).joins)
+  claim every join in (old dealt).joins { is_settled(join, offers) }
+
   layout = dealt.layout
   opening.pair_first_choices(dealt, edit offers, edit paired)
-  var suitors = suitors_of(layout, open_ends(dealt, paired))
-  court(layout, edit suitors, edit offers, solo_limit)
-  winners = parallel.filled_by(suitors.size, share => suitors[share].winners(layout, share, offers))
-  for share, members in winners { paired.add_share(layout.first_of(share), members) }
+
+  spec (joins, opened, left) = (dealt.joins, offers, those_open(dealt.joins, paired))
+  var all = candidates_of(layout, open_ends(dealt, paired), proof_only(left))
+  court.run(layout, edit all, edit offers, solo_limit, proof_only(left))
+  proof both_parts_settle_a_tier(joins, old offers, opened, offers, paired)
+  add_winners(layout, all, offers, edit paired, proof_only(left))
+}
+
+spec fn those_open(joins: [Join], paired: SherdSet) -> [Join] {
+  claim every join: Join {
+    lists(result, join)
+      == (lists(joins, join) and not paired.contains(join.a) and not paired.contains(join.b))
+  }
+
+  joins.filter(join => not paired.contains(join.a) and not paired.contains(join.b))
+}
+
+spec fn are_the_ends(layout: Layout, joins: [Join], ends: [List<Join>]) -> Bool {
+  ends.size == layout.share_count() and every share in 0..ends.size {
+    every join: Join {
+      ends[share].has(join) == (layout.share_of(join.a) == share and lists(joins, join))
+    }
+  }
 }
 
 // Returns each share's joins after the opening round. It takes `dealt`, so that that doesn't take
 // up memory together with the rows.
 fn open_ends(take dealt: Deal, paired: SherdSet) -> List<List<Join>> {
+  proved require paired.room == dealt.layout.sherd_count
+  claim are_the_ends(dealt.layout, those_open(dealt.joins, paired), result)
+
   parallel.filled_by(dealt.layout.share_count(), share => dealt.still_open(share, paired))
 }
 
-fn suitors_of(layout: Layout, take ends: List<List<Join>>) -> List<Suitors> {
-  parallel.filled_by(ends.size, share => Suitors.new(layout, share, ends[share]))
+fn candidates_of(
+  layout: Layout,
+  take ends: List<List<Join>>,
+  joins: ProofOnly<List<Join>>,
+) -> List<Candidates> {
+  proved require are_sensible(layout.sherd_count, joins), are_the_ends(layout, joins, ends)
+  claim court.are_for(layout, joins, result) and every own in result { own.is_new() }
+
+  parallel.filled_by(ends.size, share => Candidates.new(layout, share, ends[share]))
 }
 
-fn Suitors.new(layout: Layout, share: Int, ends: [Join]) -> Suitors {
-  Suitors { candidates: Candidates.new(layout, share, ends), proposals: Outbox.new(layout) }
+// Adds the suitors that have ended up with a partner to `paired`.
+fn add_winners(
+  layout: Layout,
+  all: [Candidates],
+  offers: [Bid],
+  edit paired: SherdSet,
+  joins: ProofOnly<List<Join>>,
+) {
+  proved require court.are_for(layout, joins, all),
+    offers.size == layout.sherd_count,
+    paired.room == offers.size
+  proved require every sherd: Sherd {
+    if sherd < offers.size and paired.contains(sherd) != (offers[sherd] != no_bid) {
+      offers[sherd] != no_bid and lists(joins, join_of(sherd, offers[sherd]))
+    }
+  }
+
+  claim mirrors(paired, offers)
+
+  winners = parallel.filled_by(all.size, share => winners_among(all[share], offers))
+  prove every share in 0..all.size { are_the_winners(all[share], offers, winners[share]) }
+  prove every sherd: Sherd {
+    if sherd < offers.size and not paired.contains(sherd) {
+      winners[layout.share_of(sherd)].contains(layout.index_of(sherd)) == (offers[sherd] != no_bid)
+    }
+  }
+
+  shares.add_all(layout, winners, edit paired)
 }
 
-// Returns those of the share's suitors that have ended up with a partner.
-fn Suitors.winners(self, layout: Layout, share: Int, offers: [Bid]) -> SherdSet {
-  var winners = SherdSet.new(layout.size_of(share))
-  for i, sherd in @candidates.sherds {
-    if @candidates.sherds.get(i + prefetch_distance) is some(later) { offers.prefetch(later) }
-    winners.add_if(layout.index_of(sherd), offers[sherd] != no_bid)
+spec fn are_the_winners(own: Candidates, offers: [Bid], set: SherdSet) -> Bool {
+  set.room == own.layout.size_of(own.share) and every sherd: Sherd {
+    if own.layout.owns(own.share, sherd) {
+      set.contains(own.layout.index_of(sherd))
+        == (own.sherds.has(sherd) and offers.get(sherd) != no_bid)
+    }
+  }
+}
+
+fn winners_among(own: Candidates, offers: [Bid]) -> SherdSet {
+  proved require offers.size == own.layout.sherd_count
+  claim are_the_winners(own, offers, result)
+
+  layout = own.layout
+  proof shares.a_share_is_a_run(layout, own.share)
+  var winners = SherdSet.new(layout.size_of(own.share))
+  for i, suitor in own.sherds {
+    invariant winners.room == layout.size_of(own.share)
+    invariant every sherd: Sherd {
+      if layout.owns(own.share, sherd) {
+        winners.contains(layout.index_of(sherd))
+          == (own.sherds[..i].has(sherd) and offers[sherd] != no_bid)
+      }
+    }
+
+    if own.sherds.get(i + prefetch_distance) is some(later) { offers.prefetch(later) }
+    winners.add_if(layout.index_of(suitor), offers[suitor] != no_bid)
   }
 
   winners
 }
 
-// Has the suitors propose until none of them has a proposal left to make.
-fn court(layout: Layout, edit suitors: [Suitors], edit offers: [Bid], solo_limit: Size) {
-  if suitors.sum(own => own.candidates.sherds.size) <= solo_limit {
-    follow_chains(layout, suitors.flat_map(own => own.candidates.sherds), edit suitors, edit offers)
-    return
-  }
-
-  suitors.parallel_each((_, edit own) => own.propose_first(layout))
-
-  share_size = layout.share_size()
-  var rejections = List.filled(layout.share_count(), Outbox<Sherd>.new(layout))
-  loop {
-    parallel.each_index(layout.share_count(), share => {
-      edit own = offers.chunk_up_to(share, share_size)
-      var arrived = List<Proposal>()
-      for sender in suitors { arrived.extend(sender.proposals.batch_for(share)) }
-      rejections[share].fill(layout, receive(layout, arrived, edit own), sherd => sherd)
-    })
-
-    if rejections.sum(outbox => outbox.size()) <= solo_limit { break }
-    suitors.parallel_each((share, edit own) => {
-      own.propose(layout, shares.gather(rejections, share), offers)
-    })
-  }
-
-  follow_chains(
-    layout,
-    rejections.flat_map(outbox => outbox.all().list()),
-    edit suitors,
-    edit offers,
-  )
-}
-
-// Posts every suitor's proposal to its best candidate. None of those holds an offer yet.
-fn Suitors.propose_first(edit self, layout: Layout) {
-  var proposals = List<Proposal>()
-  proposals.reserve(@candidates.sherds.size)
-  for suitor in copy @candidates.sherds {
-    proposals.push(Proposal.new(suitor, @candidates.take_best(suitor)))
-  }
-
-  @proposals.fill(layout, proposals, proposal => proposal.to)
-}
-
-// Finds each free suitor's best partner whose offer it can beat, and posts those proposals. A
-// suitor with no such partner drops out. An offer may have improved by the time that the proposal
-// arrives, which only means that the suitor is sent back.
-fn Suitors.propose(edit self, layout: Layout, take free: List<Sherd>, offers: [Bid]) {
-  // Each pass tries one candidate of every suitor that's left, so their cache misses overlap.
-  var hopes = List<Proposal>(), proposals = List<Proposal>()
-  while not free.is_empty() {
-    hopes.clear()
-    for i, suitor in free {
-      if free.get(i + 2 * prefetch_distance) is some(later) { @candidates.prefetch_cursor(later) }
-
-      if free.get(i + prefetch_distance) is some(later) { @candidates.prefetch_row(later) }
-
-      wanted = @candidates.take_best(suitor)
-      if wanted == no_bid { continue }
-      hopes.push(Proposal.new(suitor, wanted))
-    }
-
-    free.clear()
-    for i, hope in hopes {
-      if hopes.get(i + prefetch_distance) is some(later) { offers.prefetch(later.to) }
-      if hope.offer() > offers[hope.to] { proposals.push(hope) } else { free.push(hope.from) }
-    }
-  }
-
-  @proposals.fill(layout, proposals, proposal => proposal.to)
-}
-
-// Considers a batch of proposals to one share, and returns whoever is refused or displaced.
-fn receive(layout: Layout, batch: [Proposal], edit own_offers: [Bid]) -> List<Sherd> {
-  var losers = List.filled(batch.size, nobody), count = 0
-  for i, proposal in batch {
-    if batch.get(i + prefetch_distance) is some(later) {
-      own_offers.prefetch(layout.index_of(later.to))
-    }
-
-    loser = consider(edit own_offers[layout.index_of(proposal.to)], proposal.offer())
-    losers[count] = loser
-    count += Int(loser != nobody)
-  }
-
-  losers.truncate(count)
-  losers
-}
-
-// Has each free suitor propose, then the one that it displaces, and so on until nobody is
-// displaced.
-fn follow_chains(
-  layout: Layout,
-  take free: List<Sherd>,
-  edit suitors: [Suitors],
-  edit offers: [Bid],
+proof fn both_parts_settle_a_tier(
+  joins: [Join],
+  before: [Bid],
+  opened: [Bid],
+  after: [Bid],
+  paired: SherdSet,
 ) {
-  // Each pass moves every chain on by one link, so their cache misses overlap.
-  while free.size > 1 {
-    var count = 0
-    for i in 0..free.size {
-      loser = propose_directly(layout, free[i], edit suitors, edit offers)
-      free[count] = loser
-      count += Int(loser != nobody)
-    }
-
-    free.truncate(count)
+  require are_open(joins, before), mirrors(paired, opened), only_adds_pairs(before, opened, joins)
+  require every join: Join {
+    if lists(joins, join) and opened[join.a] != no_bid { opened[join.a] >= bid(join.score, join.b) }
   }
 
-  var last = free.first() else nobody
-  while last != nobody {
-    last = propose_directly(layout, last, edit suitors, edit offers)
+  require only_adds_pairs(opened, after, those_open(joins, paired))
+  require every join in those_open(joins, paired) { is_settled(join, after) }
+  claim only_adds_pairs(before, after, joins)
+  claim every join in joins { is_settled(join, after) } by {
+    prove lists(joins, turned_around(join))
   }
 }
 
-// Has a suitor try its next candidate, and returns who is free as a result, which may be `nobody`.
-inline fn propose_directly(
-  layout: Layout,
-  suitor: Sherd,
-  edit suitors: [Suitors],
-  edit offers: [Bid],
-) -> Sherd {
-  edit own = suitors[layout.share_of(suitor)]
-  wanted = own.candidates.take_best(suitor)
-  if wanted == no_bid { return nobody }
-  consider(edit offers[other_of(wanted)], bid(score_of(wanted), suitor))
+// No worse join can undo a pair, so a join that wasn't let in has lost already.
+proof fn a_tier_is_final(tier: Tier, joins: [Join], open: [Join], before: [Bid], after: [Bid]) {
+  require before.size <= ranking.nobody,
+    are_sensible(before.size, joins),
+    are_final_down_to(tier.highest + 1, joins, before)
+  require are_let_in(tier, joins, before, open), only_adds_pairs(before, after, open)
+  require every join in open { is_settled(join, after) }
+  claim are_final_down_to(tier.lowest, joins, after)
+
+  prove every join in joins { level_of(join) < tier.lowest or is_settled(join, after) } by {
+    a_higher_level_is_a_better_bid(join, before[join.a])
+    a_higher_level_is_a_better_bid(turned_around(join), before[join.b])
+  }
 }
 
-// Keeps the better of two offers, and returns the suitor who made the other, which may be `nobody`.
-inline fn consider(edit held: Bid, offer: Bid) -> Sherd {
-  claim held == max(old held, offer)
-  claim result == other_of(min(old held, offer))
-
-  loser = min(held, offer)
-  held = max(held, offer)
-  other_of(loser)
+proof fn a_higher_level_is_a_better_bid(join: Join, offer: Bid) {
+  claim if level_of(join_of(join.a, offer)) > level_of(join) { offer > bid(join.score, join.b) }
 }

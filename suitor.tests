@@ -23,23 +23,22 @@ test "any timing gives the greedy method's pairs" (seed: Int) {
   layout = Layout { sherd_count: graph.sherd_count, share_bits: rng.below(5) }
 
   dealt = Deal.first(layout, graph.joins, tiers.all_joins)
-  var suitors = List.filled_by(
-    layout.share_count(),
-    share => Suitors.new(layout, share, dealt.still_open(share, SherdSet.new(graph.sherd_count))),
-  )
-  var free = suitors.flat_map(own => own.candidates.sherds), in_transit = List<Proposal>()
+  var all = candidates_of(layout, open_ends(dealt, SherdSet.new(graph.sherd_count)), proof_only([]))
+  var free = all.flat_map(own => own.sherds), in_transit = List<proposals.Proposal>()
   var offers = List.filled(graph.sherd_count, no_bid), last_seen = copy offers
   while free.size + in_transit.size > 0 {
     share = rng.below(layout.share_count())
     match rng.below(3) {
       0 => {
         batch = take_some(edit rng, edit free, sherd => layout.share_of(sherd) == share)
-        suitors[share].propose(layout, batch, last_seen)
-        in_transit.extend(suitors[share].proposals.all())
+        in_transit.append(
+          proposals.propose(edit all[share], batch, last_seen, false, proof_only([]))
+        )
       }
       1 => {
         batch = take_some(edit rng, edit in_transit, each => layout.share_of(each.to) == share)
-        free.append(receive(layout, batch, edit offers.chunk_up_to(share, layout.share_size())))
+        edit own = offers.chunk_up_to(share, layout.share_size())
+        free.append(proposals.receive(layout, batch, edit own, proof_only(share), proof_only([])))
       }
       else => {
         sherd = rng.below(graph.sherd_count)
