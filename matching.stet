@@ -1,5 +1,7 @@
 // The matcher's answer.
 import parallel
+import ./greedy_rule { is_greedy, is_taken_or_beaten }
+import ./pairing
 import ./ranking { Bid, Join, Sherd, SherdCount, join_of, no_bid, nobody, other_of, score_of }
 import ./shares { Layout }
 import ./suitor
@@ -7,7 +9,7 @@ import ./tiers { Senseless }
 
 // Says which sherd is paired with which.
 pub type Matching { offers: List<Bid> } where offers.size <= nobody
-  tested claim every sherd in 0..@offers.size { is_mutual(@offers, sherd) }
+  claim every sherd in 0..@offers.size { is_mutual(@offers, sherd) }
 
 Matching is Equal
 
@@ -24,7 +26,14 @@ fn is_mutual(offers: [Bid], sherd: Int) -> Bool {
 
 // Runs the matcher, whose final offers are mutual.
 pub fn find(sherd_count: SherdCount, joins: [Join]) -> Matching fails Senseless {
-  Matching { offers: suitor.final_offers(Layout.new(sherd_count), joins) }
+  claim succeeds == ranking.are_sensible(sherd_count, joins)
+  claim if succeeds {
+    result.sherd_count() == sherd_count and is_greedy(result.pairs(), joins)
+  }
+
+  offers = suitor.final_offers(Layout.new(sherd_count), joins)
+  proof final_offers_are_greedy(joins, offers)
+  Matching { offers }
 }
 
 pub fn Matching.sherd_count(self) -> Size { @offers.size }
@@ -33,7 +42,7 @@ pub fn Matching.sherd_count(self) -> Size { @offers.size }
 pub fn Matching.partner(self, sherd: Int) -> Sherd? {
   require 0 <= sherd < @sherd_count()
 
-  tested claim if result is some(other) { other != sherd and other < @sherd_count() }
+  claim if result is some(other) { other != sherd and other < @sherd_count() }
 
   if @offers[sherd] == no_bid { none } else { other_of(@offers[sherd]) }
 }
@@ -49,6 +58,9 @@ pub fn Matching.pairs(self) -> List<Join> {
   claim every j in 0..result.size {
     every i in 0..j { result[i].a < result[j].a }
   }
+
+  claim never panics
+  claim terminates
 
   proof lists_each_pair_in_order(@offers, @offers.size)
   all_pairs(@offers)
@@ -167,10 +179,8 @@ proof fn lists_each_pair_in_order(offers: [Bid], to: Int) {
   if to > 0 { lists_each_pair_in_order(offers, to - 1) }
 }
 
-// These two have to require what Matching claims, for as long as that's only tested.
 pub proof fn partners_are_mutual(matching: Matching, sherd: Int, other: Sherd) {
   require 0 <= sherd < matching.sherd_count(), matching.partner(sherd) == other
-  require is_mutual(matching.offers, sherd)
 
   claim matching.partner(other) is some(back) and back == sherd
 }
@@ -178,7 +188,39 @@ pub proof fn partners_are_mutual(matching: Matching, sherd: Int, other: Sherd) {
 pub proof fn no_sherd_has_two_partners(matching: Matching, x: Int, y: Int, other: Sherd) {
   require 0 <= x < matching.sherd_count(), 0 <= y < matching.sherd_count()
   require matching.partner(x) == other, matching.partner(y) == other
-  require is_mutual(matching.offers, x), is_mutual(matching.offers, y)
 
   claim x == y
+}
+
+proof fn final_offers_are_greedy(joins: [Join], offers: [Bid]) {
+  require offers.size <= nobody,
+    ranking.are_sensible(offers.size, joins),
+    pairing.are_final(joins, offers)
+
+  spec pairs = pairs_led_by(offers, 0, offers.size)
+
+  claim every sherd in 0..offers.size { is_mutual(offers, sherd) }
+  claim is_greedy(pairs, joins)
+
+  lists_each_pair_in_order(offers, offers.size)
+  prove every join in joins { is_taken_or_beaten(join, pairs) } by {
+    an_offer_beats_worse_joins(joins, offers, join, join)
+    an_offer_beats_worse_joins(joins, offers, join, ranking.turned_around(join))
+  }
+}
+
+// `end` is the join as one of its two sherds sees it.
+proof fn an_offer_beats_worse_joins(joins: [Join], offers: [Bid], join: Join, end: Join) {
+  require offers.size <= nobody,
+    ranking.are_sensible(offers.size, joins),
+    pairing.are_final(joins, offers)
+  require ranking.is_sensible(offers.size, end), end == join or end == ranking.turned_around(join)
+
+  spec pairs = pairs_led_by(offers, 0, offers.size)
+
+  claim if offers[end.a] >= ranking.bid(end.score, end.b) { is_taken_or_beaten(join, pairs) }
+
+  lists_each_pair_in_order(offers, offers.size)
+  pair = join_of(end.a, offers[end.a])
+  prove offers[end.a] == no_bid or ranking.lists(pairs, pair)
 }

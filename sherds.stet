@@ -6,7 +6,10 @@
 
 pub module
 
+must only panic explicitly
+
 import parallel
+import ./greedy_rule { is_greedy }
 import ./matching
 import ./ranking { is_known, is_sensible }
 
@@ -55,11 +58,13 @@ pub fn pair_up(sherd_count: SherdCount, joins: [Join]) -> Matching fails BadJoin
 
   claim if succeeds { result.sherd_count() == sherd_count }
 
-  tested claim if succeeds { is_greedy(result.pairs(), joins) }
+  claim if succeeds { is_greedy(result.pairs(), joins) }
+  claim never panics
+  claim terminates
 
   matching.find(sherd_count, joins) catch _ {
     check_joins(sherd_count, joins)
-    panic("the matcher refused a list that has no bad join")
+    never
   }
 }
 
@@ -75,21 +80,4 @@ spec fn is_first_bad(sherd_count: Int, joins: [Join], at: Int) -> Bool {
   0 <= at < joins.size
     and not is_sensible(sherd_count, joins[at])
     and every join in joins[..at] { is_sensible(sherd_count, join) }
-}
-
-// Every pair is one of the joins, and every other join lost one of its sherds to a better pair. Of
-// all the ways to pair sherds, only the greedy method's is like that.
-spec fn is_greedy(pairs: [Join], joins: [Join]) -> Bool {
-  (every pair in pairs {
-    joins.has(pair) or joins.has(Join { a: pair.b, b: pair.a, score: pair.score })
-  })
-    and every join in joins {
-      any pair in pairs {
-        share_a_sherd(pair, join) and not ranking.outranks(join, pair)
-      }
-    }
-}
-
-spec fn share_a_sherd(x: Join, y: Join) -> Bool {
-  x.a == y.a or x.a == y.b or x.b == y.a or x.b == y.b
 }
