@@ -125,7 +125,7 @@ fn play_round(
     a_share_can_propose(layout, start, all, offers, free, is_first_round, share)
   }
 
-  sent = all_propose(layout, edit all, free, offers, is_first_round, start)
+  sent = all_propose(edit all, free, offers, is_first_round, start)
   spec aims = aims_of(layout, all)
   proof all_have_proposed(layout, start, old all, all, offers, free, sent)
   proof a_round_takes_a_step(old all, all, free)
@@ -183,7 +183,6 @@ spec fn carries_the_pending(
 }
 
 fn all_propose(
-  layout: Layout,
   edit all: [Candidates],
   free: [List<Sherd>],
   offers: [Bid],
@@ -200,7 +199,7 @@ fn all_propose(
     has_proposed(start.joins, offers, (old all)[share], all[share], free[share], result[share])
   }
 
-  var sent = List.filled(all.size, Outbox<Proposal>.new(layout))
+  var sent = List.filled(all.size, Outbox<Proposal>.unused())
   parallel.each_index(all.size, share => {
     sent[share] = post_proposals(edit all[share], free[share], offers, is_first_round, start)
   })
@@ -282,7 +281,7 @@ fn all_receive(
   claim have_answered(layout, aims, old offers, offers, sent, result)
 
   share_size = layout.share_size()
-  var rejections = List.filled(layout.share_count(), Outbox<Sherd>.new(layout))
+  var rejections = List.filled(layout.share_count(), Outbox<Sherd>.unused())
   proof shares.each_share_has_a_sherd(layout)
   parallel.each_index(rejections.size, share => {
     invariant every sherd in share * share_size..offers.size {
@@ -346,7 +345,7 @@ spec fn is_among_the_free(aims: [Aim], offers: [Bid], suitor: Sherd) -> Bool {
 
 // Has each free suitor propose, then the one that it displaces, and so on until nobody is
 // displaced.
-fn follow_chains(
+simd fn follow_chains(
   layout: Layout,
   take free: List<Sherd>,
   edit all: [Candidates],

@@ -120,10 +120,8 @@ pub fn Deal.still_open(self, share: Int, paired: SherdSet) -> List<Join> {
     result.has(join) == (@layout.share_of(join.a) == share and @is_open(join, paired))
   }
 
-  var joins = shares.gather(@outboxes, share)
-  half_open = tiers.keep_single(edit joins, paired, join => join.a)
-  joins.truncate(half_open)
-  count = tiers.keep_single(edit joins, paired, join => join.b)
+  var joins = half_open(@outboxes, share, paired)
+  count = tiers.keep_open(edit joins, paired)
   prove every join: Join {
     joins[..count].has(join)
       == (inbox(@outboxes, share).has(join)
@@ -132,6 +130,34 @@ pub fn Deal.still_open(self, share: Int, paired: SherdSet) -> List<Join> {
   }
 
   from_both_ends(@layout, joins[..count])
+}
+
+inline fn half_open(outboxes: [Outbox<Join>], share: Int, paired: SherdSet) -> List<Join> {
+  proved require shares.all_reach(outboxes, share), are_sensible(paired.room, inbox(outboxes, share))
+  claim result == tiers.those_half_open(inbox(outboxes, share), paired)
+
+  var kept = shares.room_for(outboxes, share)
+  for sender in 0..outboxes.size {
+    invariant kept == tiers.those_half_open(inbox(outboxes[..sender], share), paired)
+
+    // No branch could guess this test, so each join is stored, and only counted if it passes.
+    (batch, next_batch) = shares.batch_and_next(outboxes, share, sender)
+    spec earlier = kept
+    var count: Int = kept.size
+    kept.grow_by(batch.size, Join { a: 0, b: 0, score: 0 })
+    for i, join in batch {
+      invariant 0 <= count <= earlier.size + i and kept.size == earlier.size + batch.size
+      invariant kept[..count] == earlier + tiers.those_half_open(batch[..i], paired)
+
+      next_batch.prefetch(i)
+      kept[count] = join
+      count += Int(not paired.has(join.a))
+    }
+
+    kept.truncate(count)
+  }
+
+  kept
 }
 
 // Adds the other end of each join that's within one share.

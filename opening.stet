@@ -266,20 +266,23 @@ fn choose(dealt: Deal, share: Int, edit choices: [Bid]) {
   }
 
   layout = dealt.layout
-  mail = shares.gather(dealt.outboxes, share)
+  spec mail = inbox(dealt.outboxes, share)
   proof shares.a_share_is_a_run(layout, share)
   warm_up(choices)
-  for done, join in mail {
-    invariant every index in 0..choices.size {
-      choices[index] == max((old choices)[index], best_bid(mail[..done], first + index))
-    }
+  for sender in 0..dealt.outboxes.size {
+    invariant are_raised(old choices, choices, first, inbox(dealt.outboxes[..sender], share))
 
-    prove mail.has(join)
-      and layout.owns(share, join.a)
-      and ranking.is_sensible(layout.sherd_count, join)
-    raise(edit choices[layout.index_of(join.a)], bid(join.score, join.b))
-    if layout.same_share(join.a, join.b) {
-      raise(edit choices[layout.index_of(join.b)], bid(join.score, join.a))
+    spec earlier = inbox(dealt.outboxes[..sender], share)
+    (batch, next_batch) = shares.batch_and_next(dealt.outboxes, share, sender)
+    for i, join in batch {
+      invariant are_raised(old choices, choices, first, earlier + batch[..i])
+
+      next_batch.prefetch(i)
+      prove mail.has(join) and layout.owns(share, join.a) and ranking.is_sensible(layout.sherd_count, join)
+      raise(edit choices[layout.index_of(join.a)], bid(join.score, join.b))
+      if layout.same_share(join.a, join.b) {
+        raise(edit choices[layout.index_of(join.b)], bid(join.score, join.a))
+      }
     }
   }
 
@@ -288,6 +291,12 @@ fn choose(dealt: Deal, share: Int, edit choices: [Bid]) {
   } by {
     a_share_gets_its_best_bids(dealt, share, u32(first + index))
   }
+}
+
+// Whether each choice, from the `first` sherd's on, has been raised to its best bid among the joins.
+spec fn are_raised(before: [Bid], after: [Bid], first: Int, joins: [Join]) -> Bool {
+  before.size == after.size
+    and every index in 0..after.size { after[index] == max(before[index], best_bid(joins, first + index)) }
 }
 
 inline fn raise(edit choice: Bid, other: Bid) { choice = max(choice, other) }
@@ -361,7 +370,7 @@ fn accept(
 
   layout = dealt.layout
   spec first = layout.first_of(share)
-  mail = shares.gather(sent, share)
+  spec mail = inbox(sent, share)
   proof shares.a_share_is_a_run(layout, share)
   prove every proposal: Proposal {
     mail.has(proposal)
@@ -372,17 +381,19 @@ fn accept(
   }
 
   warm_up(choices)
-  for done, proposal in mail {
-    invariant winners.room == choices.size
-    invariant every index in 0..choices.size {
-      winners.contains(index)
-        == (wins_within(dealt, share, first + index)
-          or mail[..done].has(hoped_for(dealt.joins, u32(first + index))))
-    }
+  for sender in 0..sent.size {
+    invariant are_the_winners_so_far(dealt, share, winners, inbox(sent[..sender], share))
 
-    prove mail.has(proposal)
-    proof a_first_choice_has_a_choice(dealt, proposal.from)
-    winners.add_if(layout.index_of(proposal.to), is_welcome(layout, proposal, choices))
+    spec earlier = inbox(sent[..sender], share)
+    (batch, next_batch) = shares.batch_and_next(sent, share, sender)
+    for i, proposal in batch {
+      invariant are_the_winners_so_far(dealt, share, winners, earlier + batch[..i])
+
+      next_batch.prefetch(i)
+      prove mail.has(proposal)
+      proof a_first_choice_has_a_choice(dealt, proposal.from)
+      winners.add_if(layout.index_of(proposal.to), is_welcome(layout, proposal, choices))
+    }
   }
 
   prove every index in 0..choices.size {
@@ -390,6 +401,10 @@ fn accept(
   } by {
     a_first_choice_has_a_choice(dealt, first + index)
   }
+}
+
+spec fn are_the_winners_so_far(dealt: Deal, share: Int, set: SherdSet, mail: [Proposal]) -> Bool {
+  dealt.layout.picks(share, set, sherd => wins_within(dealt, share, sherd) or mail.has(hoped_for(dealt.joins, u32.wrap(sherd))))
 }
 
 // The proposal that a sherd would welcome.

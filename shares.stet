@@ -157,11 +157,12 @@ pub fn Outbox.new(layout: Layout) -> Outbox<T> {
   Outbox { bounds: List.filled(layout.share_count() + 1, 0) }
 }
 
+// Returns an outbox for no shares, which is a cheap way to hold a place in a list.
+pub fn Outbox.unused() -> Outbox<T> { Outbox { bounds: [0] } }
+
 pub spec fn Outbox.share_count(self) -> Int { @bounds.size - 1 }
 
 pub fn Outbox.size(self) -> Size { @items.size }
-
-pub fn Outbox.all(self) -> [T] { @items }
 
 pub fn Outbox.batch_for(self, share: Int) -> [T] {
   proved require 0 <= share < @share_count()
@@ -486,24 +487,42 @@ pub proof fn all_mail_arrives_once<T: Plain + Equal>(
   }
 }
 
+// Returns one sender's batch for a share, and the next sender's. The batches lie far apart, so the
+// processor can't tell which one comes next, and the reader should fetch that as it goes.
+pub inline fn batch_and_next<T: Plain + Equal>(outboxes: [Outbox<T>], share: Int, sender: Int) -> ([T], [T]) {
+  require 0 <= sender < outboxes.size
+  proved require all_reach(outboxes, share)
+  claim inbox(outboxes[..sender + 1], share) == inbox(outboxes[..sender], share) + result.0
+  claim every item in result.0 { inbox(outboxes, share).has(item) }
+
+  if outboxes.get(sender + 4) is some(later) { later.bounds.prefetch(share) }
+  (outboxes[sender].batch_for(share), outboxes[min(sender + 1, outboxes.size - 1)].batch_for(share))
+}
+
+// Returns an empty list with room for a share's inbox.
+pub inline fn room_for<T: Plain + Equal>(outboxes: [Outbox<T>], share: Int) -> List<T> {
+  proved require all_reach(outboxes, share)
+  claim result.is_empty()
+
+  // The size is only a hint, so it does no harm if the sum wraps.
+  var items = List<T>(), size: u32 = 0
+  for outbox in outboxes { size = size +% u32.wrap(outbox.batch_for(share).size) }
+  items.reserve_exact(size)
+  items
+}
+
 pub fn gather<T: Plain + Equal>(outboxes: [Outbox<T>], share: Int) -> List<T> {
   proved require all_reach(outboxes, share)
   claim result == inbox(outboxes, share)
 
-  var items = List<T>(), size: u32 = 0
-  for outbox in outboxes { size = size +% u32.wrap(outbox.batch_for(share).size) }
-  items.reserve_exact(size)  // This is only a hint, so it does no harm if the sum has wrapped.
+  var items = List<T>()
   for sender, outbox in outboxes {
     invariant items == inbox(outboxes[..sender], share)
 
-    // The batches lie far apart, so the processor can't tell which one comes next.
-    if outboxes.get(sender + 1) is some(next) { fetch_front(next.batch_for(share)) }
+    if outboxes.get(sender + 16) is some(later) { later.bounds.prefetch(share) }
+    if outboxes.get(sender + 8) is some(later) { later.batch_for(share).prefetch(0) }
     items.extend(outbox.batch_for(share))
   }
 
   items
-}
-
-inline fn fetch_front<T: Plain>(batch: [T]) {
-  for i in 0..min(batch.size, 256) by 5 { batch.prefetch(i) }
 }

@@ -258,7 +258,7 @@ pub simd fn Tier.open_joins(self, joins: [Join], paired: SherdSet) -> List<Join>
       half_open = @keep_half_open(joins, at + 64 * group, paired, edit kept, half_open)
     }
 
-    count = keep_single(edit kept[..half_open], paired, join => join.b)
+    count = keep_open(edit kept[..half_open], paired)
     proof three_sieves_make_one(self, joins[at..at + block_size], paired)
     open.extend(kept[..count])
     at += block_size
@@ -274,7 +274,7 @@ pub simd fn Tier.open_joins(self, joins: [Join], paired: SherdSet) -> List<Join>
 }
 
 // The joins whose `a` is still single.
-spec fn those_half_open(joins: [Join], paired: SherdSet) -> [Join] {
+pub spec fn those_half_open(joins: [Join], paired: SherdSet) -> [Join] {
   joins.filter(join => not paired.contains(join.a))
 }
 
@@ -319,25 +319,21 @@ inline fn Tier.keep_half_open(
   end
 }
 
-// Moves the joins whose `end` is still single to the front, and returns their number.
-pub inline fn keep_single(
-  edit joins: [Join],
-  paired: SherdSet,
-  end: pure fn(Join) -> Sherd,
-) -> Size {
-  proved require every join in joins { end(join) < paired.room }
+// Moves the joins whose `b` is still single to the front, and returns their number.
+pub inline fn keep_open(edit joins: [Join], paired: SherdSet) -> Size {
+  proved require every join in joins { join.b < paired.room }
   claim result <= joins.size
-  claim joins[..result] == (old joins).filter(join => not paired.contains(end(join)))
+  claim joins[..result] == (old joins).filter(join => not paired.contains(join.b))
 
   // No branch could guess this test, so each join is stored, and only counted if it passes.
   var count = 0
   for i in 0..joins.size {
     invariant 0 <= count <= i and joins[i..] == (old joins)[i..]
-    invariant joins[..count] == (old joins)[..i].filter(join => not paired.contains(end(join)))
+    invariant joins[..count] == (old joins)[..i].filter(join => not paired.contains(join.b))
 
     join = joins[i]
     joins[count] = join
-    count += Int(not paired.has(end(join)))
+    count += Int(not paired.has(join.b))
   }
 
   count
