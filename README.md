@@ -78,26 +78,31 @@ three in four are on a dig.
 The sherds are divided into as many as 256 shares (shares.stet), which trade proposals in batches.
 In a tier's first round (opening.stet) every sherd proposes to its first choice, and two that choose
 each other are paired for good. That settles most pairs. The sherds that are left get their
-candidates in flat arrays, best first (candidates.stet). In each later round (suitor.stet) every
+candidates in flat arrays, best first (candidates.stet). In each later round (court.stet) every
 share sends the others a batch of proposals, and then gets back a batch of its suitors that were
 refused or displaced. A thread only writes to the share that it's working on, so there are no locks.
 When few suitors are still free, one thread finishes them off.
 
 ## What's proved
 
-- The joins have one ranking, with no circles and no ties between different joins. Two bids, which
-  are the numbers that a sherd compares, follow that ranking from either end of a join.
-- When a sherd compares two offers after a tier's first round, it keeps the better one and names the
-  other's suitor as the loser.
-- If `pair_up` refuses a list, the list has a bad join, and the first one is pointed out.
+For any collection, and with no check of the answer at run time:
+- `pair_up` refuses a list just when it has a bad join. It points out the first one, and its kind.
+- The pairs are the ones that come from sorting the joins and taking each whose sherds are both
+  still free (greedy_rule.stet). The ranking has no circles, and no ties between different joins.
+- The matching has the caller's count of sherds. `partner` names another sherd of the collection, is
+  mutual, and never gives two sherds the same partner.
+- `pairs()` lists just the pairs that `partner` gives, once each and in order.
+- `pair_up` and `pairs()` always end, and never panic.
 - The simulated edges get a perfect score just when they're identical.
 
+The proofs assume that memory doesn't run out, and that a parallel loop gives the result of a plain
+one, as Stet promises. That's what makes the answer the same on any number of threads. They cover
+the rounds as the matcher plays them, and no other timing.
+
 **Only tested:**
-- that every list with a bad join is refused
-- that the pairs are the greedy method's, and that `pairs()` lists them
-- that `partner` is mutual, names another sherd of the collection, and never gives two sherds the
-  same partner
+- that proposals which are delayed or reordered across rounds would give the same pairs
 - that the matcher finishes in good time
+- the rest of the simulated dig, and the demo
 
 It's compared with a plain greedy method (reference/greedy.stet) on every four-sherd graph with
 three scores, on random graphs with shares and tiers of many sizes, and with the later rounds'
