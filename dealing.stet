@@ -133,7 +133,8 @@ pub fn Deal.still_open(self, share: Int, paired: SherdSet) -> List<Join> {
 }
 
 inline fn half_open(outboxes: [Outbox<Join>], share: Int, paired: SherdSet) -> List<Join> {
-  proved require shares.all_reach(outboxes, share), are_sensible(paired.room, inbox(outboxes, share))
+  proved require shares.all_reach(outboxes, share),
+    are_sensible(paired.room, inbox(outboxes, share))
   claim result == tiers.those_half_open(inbox(outboxes, share), paired)
 
   var kept = shares.room_for(outboxes, share)

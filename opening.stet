@@ -278,7 +278,9 @@ fn choose(dealt: Deal, share: Int, edit choices: [Bid]) {
       invariant are_raised(old choices, choices, first, earlier + batch[..i])
 
       next_batch.prefetch(i)
-      prove mail.has(join) and layout.owns(share, join.a) and ranking.is_sensible(layout.sherd_count, join)
+      prove mail.has(join)
+        and layout.owns(share, join.a)
+        and ranking.is_sensible(layout.sherd_count, join)
       raise(edit choices[layout.index_of(join.a)], bid(join.score, join.b))
       if layout.same_share(join.a, join.b) {
         raise(edit choices[layout.index_of(join.b)], bid(join.score, join.a))
@@ -293,10 +295,12 @@ fn choose(dealt: Deal, share: Int, edit choices: [Bid]) {
   }
 }
 
-// Whether each choice, from the `first` sherd's on, has been raised to its best bid among the joins.
+// Whether each choice, from the `first` sherd's on, has been raised to its best bid among the
+// joins.
 spec fn are_raised(before: [Bid], after: [Bid], first: Int, joins: [Join]) -> Bool {
-  before.size == after.size
-    and every index in 0..after.size { after[index] == max(before[index], best_bid(joins, first + index)) }
+  before.size == after.size and every index in 0..after.size {
+    after[index] == max(before[index], best_bid(joins, first + index))
+  }
 }
 
 inline fn raise(edit choice: Bid, other: Bid) { choice = max(choice, other) }
@@ -404,7 +408,11 @@ fn accept(
 }
 
 spec fn are_the_winners_so_far(dealt: Deal, share: Int, set: SherdSet, mail: [Proposal]) -> Bool {
-  dealt.layout.picks(share, set, sherd => wins_within(dealt, share, sherd) or mail.has(hoped_for(dealt.joins, u32.wrap(sherd))))
+  dealt.layout.picks(
+    share,
+    set,
+    sherd => wins_within(dealt, share, sherd) or mail.has(hoped_for(dealt.joins, u32.wrap(sherd))),
+  )
 }
 
 // The proposal that a sherd would welcome.

@@ -489,7 +489,11 @@ pub proof fn all_mail_arrives_once<T: Plain + Equal>(
 
 // Returns one sender's batch for a share, and the next sender's. The batches lie far apart, so the
 // processor can't tell which one comes next, and the reader should fetch that as it goes.
-pub inline fn batch_and_next<T: Plain + Equal>(outboxes: [Outbox<T>], share: Int, sender: Int) -> ([T], [T]) {
+pub inline fn batch_and_next<T: Plain + Equal>(
+  outboxes: [Outbox<T>],
+  share: Int,
+  sender: Int,
+) -> ([T], [T]) {
   require 0 <= sender < outboxes.size
   proved require all_reach(outboxes, share)
   claim inbox(outboxes[..sender + 1], share) == inbox(outboxes[..sender], share) + result.0

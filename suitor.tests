@@ -15,17 +15,40 @@ test "shares of any size, and any number of rounds and tiers, give the greedy me
 }
 
 // A test runs parallel loops in order, and rounds are only one of the possible timings. So this one
-// drives the two steps itself: shares act in any order, batches are split, delayed and overtaken,
-// and suitors go by offers that are out of date.
+// drives each tier's steps itself: shares act in any order, batches are split, delayed and
+// overtaken, and suitors go by offers that are out of date.
 test "any timing gives the greedy method's pairs" (seed: Int) {
   var rng = random.new(seed)
   graph = random_graph(edit rng, 40)
   layout = Layout { sherd_count: graph.sherd_count, share_bits: rng.below(5) }
 
-  dealt = Deal.first(layout, graph.joins, tiers.all_joins)
-  var all = candidates_of(layout, open_ends(dealt, SherdSet.new(graph.sherd_count)), proof_only([]))
+  var planner = tiers.Planner.new(graph.sherd_count, graph.joins, least_tier: each(0, 1000))
+  has_opening = each(true, false)
+  var dealt = Deal.first(layout, graph.joins, planner.first())
+  var offers = no_offers(graph.sherd_count), paired = SherdSet.new(graph.sherd_count)
+  loop {
+    if has_opening {
+      opening.open_in_any_order(edit rng, dealt, edit offers, edit paired)
+    }
+
+    var all = candidates_of(layout, open_ends(dealt, paired), proof_only([]))
+    court_in_any_order(edit rng, layout, edit all, edit offers)
+    add_winners(layout, all, offers, edit paired, proof_only([]))
+    tier = planner.next(paired) else break
+    dealt = Deal.later(layout, graph.joins, tier, paired)
+  }
+
+  expect matching.from_offers(offers).pairs() == greedy.pairs(graph.joins)
+}
+
+fn court_in_any_order(
+  edit rng: random.Rng,
+  layout: Layout,
+  edit all: [Candidates],
+  edit offers: [Bid],
+) {
   var free = all.flat_map(own => own.sherds), in_transit = List<proposals.Proposal>()
-  var offers = List.filled(graph.sherd_count, no_bid), last_seen = copy offers
+  var last_seen = offers.list()
   while free.size + in_transit.size > 0 {
     share = rng.below(layout.share_count())
     match rng.below(3) {
@@ -41,13 +64,11 @@ test "any timing gives the greedy method's pairs" (seed: Int) {
         free.append(proposals.receive(layout, batch, edit own, proof_only(share), proof_only([])))
       }
       else => {
-        sherd = rng.below(graph.sherd_count)
+        sherd = rng.below(offers.size)
         last_seen[sherd] = offers[sherd]
       }
     }
   }
-
-  expect matching.from_offers(offers).pairs() == greedy.pairs(graph.joins)
 }
 
 // Removes about half of the wanted items, and returns them in a random order.
