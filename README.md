@@ -104,8 +104,11 @@ the rounds as the matcher plays them, and no other timing.
 - that the matcher finishes in good time
 - the rest of the simulated dig, and the demo
 
-It's compared with a plain greedy method (reference/greedy.stet) on every four-sherd graph with
-three scores, on random graphs with shares and tiers of many sizes, and with the later rounds'
-batches delayed, split and reordered. The scripts in test/ use real threads. They compare 150 larger
-random graphs, and ten million sherds on one, two, three and all threads, in the benchmark's three
-loads, and in five layouts that are meant to be slow.
+The matcher is also compared with a plain greedy method (reference/greedy.stet) on every four-sherd
+graph with three scores, on random graphs with shares and tiers of many sizes, and with the batches
+of each tier's rounds delayed, split and reordered. The scripts in test/ use real threads. They
+compare 150 larger random graphs, and ten million sherds on one, two, three and all threads, in the
+benchmark's three loads, and in seven layouts that are meant to be slow. One gives bad joins to the
+built vector code. One fails if a layout takes over 1.7 times its usual time, measured against a
+sort on the same cores. That's strictest when it's run alone, since the other scripts slow the sort
+too.

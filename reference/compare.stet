@@ -3,7 +3,8 @@ import ../sherds { Join, Matching, SherdCount }
 import ./greedy
 
 // This catches work that has blown up, and leaves room for a slow and busy machine.
-const time_limit = 60s
+// test/speed.stet has a close limit for each layout.
+const time_limit = 20s
 
 type Mismatch = wrong_pairs | wrong_partners | too_slow
 

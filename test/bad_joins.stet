@@ -3,7 +3,7 @@ import ../sherds { BadJoin, Join }
 
 const sherd_count = 100_000
 
-type Missed { at: Int }
+data Missed { at: Int }
 
 fn main() {
   var joins = List.filled_by(1_000_003, i => {
