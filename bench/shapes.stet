@@ -4,8 +4,10 @@ import sherds { Join, Sherd, SherdCount }
 
 pub type Shape = one_chain | some_chains | many_chains | star | ties | trays | rising_band
 
-// It needs at least four sherds.
-pub fn Shape.joins(self, sherd_count: SherdCount) -> List<Join> {
+// The widest band needs four sherds.
+pub type EnoughSherds = SherdCount where it >= 4
+
+pub fn Shape.joins(self, sherd_count: EnoughSherds) -> List<Join> {
   match self {
     // Each displacement causes one more, all the way down, and most go to another share.
     :one_chain => chains(sherd_count, sherd_count)
