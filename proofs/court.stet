@@ -30,8 +30,17 @@ proof fn the_lists_join_up(
 
   if count > 0 {
     the_lists_join_up(layout, start, all, offers, free, count - 1)
-    prove joined == free[..count - 1].flat_map(own => own) + free[count - 1]
+    earlier = free[..count - 1].flat_map(own => own)
+    prove joined == earlier + free[count - 1]
+    prove every suitor in free[count - 1] { layout.share_of(suitor) == count - 1 }
+    separate_lists_repeat_nothing(earlier, free[count - 1])
   }
+}
+
+proof fn separate_lists_repeat_nothing(first: [Sherd], second: [Sherd]) {
+  require has_no_repeats(first), has_no_repeats(second)
+  require every sherd in second { not first.has(sherd) }
+  claim has_no_repeats(first + second)
 }
 
 proof fn a_share_can_propose(
