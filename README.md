@@ -65,9 +65,14 @@ bench/ times a caller that pairs ten million sherds with 40 million joins, and r
 | `percent`: the same, with scores in whole percentages | 235 ms |
 | `local`: numbered by find spot, with repeated joins and a few very plain sherds | 150 ms |
 
-Those vary by a third with the machine's load. The peak is 0.7 GB, of which the caller's own joins
-are 0.48 GB. The answer keeps 8 bytes for each sherd. The slowest layout that we know, one chain of
-rising scores through all ten million, can't be shared among threads and takes 2 to 3 seconds.
+Those vary by a third with the machine's load. On a busy shared machine they've taken two to four
+times as long. The peak is 0.7 GB, of which the caller's own joins are 0.48 GB. The answer keeps 8
+bytes for each sherd.
+
+Other layouts cost more, and `rising_band` peaks at 1.2 GB. One chain of rising scores through all
+ten million can't be shared among threads, and takes 2 to 3 seconds. With four joins to a sherd
+(`shuffled_band`) it takes about twice as long, and three times if the list is made to mislead the
+sample that chooses the tiers. That's the slowest that we know.
 
 ## How it works
 
@@ -108,7 +113,7 @@ The matcher is also compared with a plain greedy method (reference/greedy.stet) 
 graph with three scores, on random graphs with shares and tiers of many sizes, and with the batches
 of each tier's rounds delayed, split and reordered. The scripts in test/ use real threads. They
 compare 150 larger random graphs, and ten million sherds on one, two, three and all threads, in the
-benchmark's three loads, and in seven layouts that are meant to be slow. One gives bad joins to the
+benchmark's three loads, and in eight layouts that are meant to be slow. One gives bad joins to the
 built vector code. One fails if a layout takes over 1.7 times its usual time, measured against a
 sort on the same cores. That's strictest when it's run alone, since the other scripts slow the sort
 too.

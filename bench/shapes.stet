@@ -2,7 +2,15 @@
 import random
 import sherds { Join, Sherd, SherdCount }
 
-pub type Shape = one_chain | some_chains | many_chains | star | ties | trays | rising_band
+pub type Shape =
+  | one_chain
+  | some_chains
+  | many_chains
+  | star
+  | ties
+  | trays
+  | rising_band
+  | shuffled_band
 
 // The widest band needs four sherds.
 pub type EnoughSherds = SherdCount where it >= 4
@@ -20,6 +28,8 @@ pub fn Shape.joins(self, sherd_count: EnoughSherds) -> List<Join> {
     :ties => band(sherd_count, 2, _ => 7)
     :trays => trays(sherd_count / 10)
     :rising_band => band(sherd_count, 4, sherd => sherd)
+    // One thread has to follow this as it does one chain, with four times the joins.
+    :shuffled_band => renumbered(sherd_count, band(sherd_count, 4, sherd => sherd))
   }
 }
 
@@ -27,6 +37,13 @@ fn shuffled_sherds(edit rng: random.Rng, sherd_count: SherdCount) -> List<Sherd>
   var sherds = List.filled_by(sherd_count, sherd => u32(sherd))
   rng.shuffle(edit sherds)
   sherds
+}
+
+fn renumbered(sherd_count: SherdCount, take joins: List<Join>) -> List<Join> {
+  var rng = random.new(1)
+  sherds = shuffled_sherds(edit rng, sherd_count)
+  for edit join in joins { (join.a, join.b) = (sherds[join.a], sherds[join.b]) }
+  joins
 }
 
 // The scores rise along each chain.

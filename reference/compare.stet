@@ -4,7 +4,7 @@ import ./greedy
 
 // This catches work that has blown up, and leaves room for a slow and busy machine.
 // test/speed.stet has a close limit for each layout.
-const time_limit = 20s
+pub const usual_time_limit = 20s
 
 type Mismatch = wrong_pairs | wrong_partners | too_slow
 
@@ -14,7 +14,7 @@ pub fn Expected.new(sherd_count: SherdCount, joins: [Join]) -> Expected {
   Expected { sherd_count, joins, pairs: greedy.pairs(joins) }
 }
 
-pub fn Expected.check(self, title: Str) {
+pub fn Expected.check(self, title: Str, time_limit: Duration = usual_time_limit) {
   start = Clock.monotonic()
   matching = sherds.pair_up(@sherd_count, @joins)
   took = Clock.monotonic() - start

@@ -6,6 +6,8 @@ const sherd_count = 10_000_000
 
 fn main() {
   for shape in Shape.all {
-    compare.Expected.new(sherd_count, shape.joins(sherd_count)).check(shape.name)
+    // The shuffled band takes twice as long as any other.
+    time_limit = compare.usual_time_limit * if shape is :shuffled_band { 2 } else { 1 }
+    compare.Expected.new(sherd_count, shape.joins(sherd_count)).check(shape.name, time_limit)
   }
 }

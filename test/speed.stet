@@ -22,13 +22,14 @@ table load_limit(load: Load) -> Int {
 }
 
 table shape_limit(shape: Shape) -> Int {
-  :one_chain   => 3570
-  :some_chains => 1310
-  :many_chains => 980
-  :star        => 100
-  :ties        => 1000
-  :trays       => 770
-  :rising_band => 1850
+  :one_chain     => 3570
+  :some_chains   => 1310
+  :many_chains   => 980
+  :star          => 100
+  :ties          => 1000
+  :trays         => 770
+  :rising_band   => 1850
+  :shuffled_band => 6800
 }
 
 fn main() {
