@@ -71,7 +71,6 @@ pub fn Candidates.new(layout: Layout, share: Int, ends: [Join]) -> Candidates {
   numbering = Numbering.new(present)
   sherds = sherds_at(layout, share, present)
   homes = ends.map(join => u32(numbering.of(layout.index_of(join.a))))
-  prove every i, join in ends { sherds.get(homes[i]) == join.a }
 
   rows = Rows.new(sherds.size, ends, homes)
   Candidates {
@@ -93,14 +92,8 @@ inline fn indexes_in(layout: Layout, share: Int, ends: [Join]) -> SherdSet {
   claim result.room == layout.size_of(share)
   claim every join in ends { result.contains(layout.index_of(join.a)) }
 
-  proof shares.a_share_is_a_run(layout, share)
   var present = SherdSet.new(layout.size_of(share))
-  for done, join in ends {
-    invariant present.room == layout.size_of(share)
-    invariant every earlier in ends[..done] { present.contains(layout.index_of(earlier.a)) }
-
-    present.add(layout.index_of(join.a))
-  }
+  for join in ends { present.add(layout.index_of(join.a)) }
 
   present
 }
@@ -118,7 +111,6 @@ fn sherds_at(layout: Layout, share: Int, indexes: SherdSet) -> List<Sherd> {
     }
   }
 
-  proof shares.a_share_is_a_run(layout, share)
   first = layout.first_of(share)
   indexes.members().map(index => u32(first + index))
 }
@@ -140,7 +132,6 @@ inline fn Candidates.row(self, sherd: Sherd) -> Int {
   proved require @aim(sherd) != no_bid
   claim result == row_of(sherd, @layout, @numbering) and @sherds.get(result) == sherd
 
-  proof shares.a_share_is_a_run(@layout, @share)
   @numbering.of(@layout.index_of(sherd))
 }
 

@@ -42,8 +42,8 @@ pub fn run(
   var free = all.map(own => own.sherds), is_first_round = true
   proof all_start_free(layout, start, all)
   while are_more_than(solo_limit, free) {
+    // Between rounds no proposal is on its way, and every free suitor is listed.
     invariant is_at_rest(layout, start, all, offers) and lists_the_free(all, offers, free)
-    invariant if is_first_round { offers == start.offers }
     decreases steps_left(all)
 
     free = play_round(layout, edit all, edit offers, free, is_first_round, start)
@@ -362,7 +362,6 @@ simd fn follow_chains(
   while not free.is_empty() {
     invariant is_at_rest(layout, start, all, offers)
       and are_all_the_free(aims_of(layout, all), offers, free)
-    invariant turn >= 0
     decreases steps_left(all)
 
     if turn >= free.size { turn = 0 }

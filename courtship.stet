@@ -95,8 +95,6 @@ pub proof fn an_aim_is_open(start: Start, aims: [Aim], offers: [Bid], suitor: Sh
   spec sherd = other_of(wanted)
   claim sherd < offers.size and start.offers[sherd] == no_bid and start.offers[suitor] == no_bid
   claim lists(start.joins, join_of(sherd, offer_for(suitor, wanted)))
-
-  prove join_of(sherd, offer_for(suitor, wanted)) == turned_around(join_of(suitor, wanted))
 }
 
 // A join's place in the ranking, from 0 for the best that there could be.
@@ -120,21 +118,21 @@ proof fn an_offer_is_returned(start: Start, aims: [Aim], offers: [Bid], sherd: S
   offer = offers[sherd]
   suitor = other_of(offer)
   an_aim_is_open(start, aims, offers, suitor, offer_for(sherd, offer))
-  prove offer_for(suitor, offer_for(sherd, offer)) == offer
   wanted = aims[sherd] else no_bid
   if wanted > offer {
     // The sherd's own offer is held by a better partner, who would then be its suitor.
     an_aim_is_open(start, aims, offers, sherd, wanted)
-    prove offers[other_of(wanted)] == offer_for(sherd, wanted)
+
+    // That join has a better place, which is why the argument ends.
     a_better_bid_has_a_better_place(sherd, offer, wanted)
     an_offer_is_returned(start, aims, offers, other_of(wanted))
-    prove offers[sherd] == wanted
   } else if wanted < offer {
     // The suitor has a better suitor of its own, whom it would then not have passed over.
     prove offers[suitor] > offer_for(sherd, offer)
+
+    // This join has a better place too.
     a_better_bid_has_a_better_place(suitor, offer_for(sherd, offer), offers[suitor])
     an_offer_is_returned(start, aims, offers, suitor)
-    prove rival(offers, offers[suitor]) > offer_for(suitor, offers[suitor])
   }
 }
 
@@ -142,12 +140,8 @@ proof fn a_join_ends_settled(start: Start, aims: [Aim], offers: [Bid], join: Joi
   require is_over(start, aims, offers), start.joins.has(join)
   claim is_settled(join, offers)
 
-  prove join == join_of(join.a, bid(join.score, join.b))
-
   wanted = aims[join.a] else no_bid
   if wanted >= bid(join.score, join.b) {
-    an_aim_is_open(start, aims, offers, join.a, wanted)
-    prove offers[other_of(wanted)] == offer_for(join.a, wanted)
     an_offer_is_returned(start, aims, offers, other_of(wanted))
   }
 }

@@ -41,7 +41,6 @@ pub fn Deal.first(layout: Layout, joins: [Join], tier: Tier) -> Deal fails Sense
   }
 
   hands = Hands.new(layout, joins.size)
-  proof every_join_is_in_a_hand(hands, joins, hands.count)
   outboxes = parallel.filled_by(hands.count, dealer => {
     post(layout, tier.checked_joins(hands.of(joins, dealer), u32(layout.sherd_count)))
   })
@@ -147,7 +146,6 @@ inline fn half_open(outboxes: [Outbox<Join>], share: Int, paired: SherdSet) -> L
     var count: Int = kept.size
     kept.grow_by(batch.size, Join { a: 0, b: 0, score: 0 })
     for i, join in batch {
-      invariant 0 <= count <= earlier.size + i and kept.size == earlier.size + batch.size
       invariant kept[..count] == earlier + tiers.those_half_open(batch[..i], paired)
 
       next_batch.prefetch(i)
@@ -182,15 +180,6 @@ inline fn from_both_ends(layout: Layout, joins: [Join]) -> List<Join> {
   }
 
   ends
-}
-
-proof fn every_join_is_in_a_hand(hands: Hands, joins: [Join], dealers: Int) {
-  require 0 <= dealers <= hands.count
-  claim every join in joins[..hands.start(joins, dealers)] {
-    any dealer in 0..dealers { hands.of(joins, dealer).has(join) }
-  }
-
-  if dealers > 0 { every_join_is_in_a_hand(hands, joins, dealers - 1) }
 }
 
 proof fn hands_add_up(

@@ -67,12 +67,4 @@ proof fn only_a_pair_is_still_free(pairs: [Join], ranked: [Join], at: Int, taken
   claim if lists(pairs, ranked[at]) and not lists(taken, ranked[at]) {
     every pair in taken { not share_a_sherd(pair, ranked[at]) }
   }
-
-  next = ranked[at]
-  prove every pair in taken { lists(pairs, pair) }
-  if pairs.first_where(pair => share_a_sherd(pair, next) and not outranks(next, pair))
-      is some(winner) {
-    prove winner == next or winner == turned_around(next) or lists(ranked[..at], winner)
-    prove winner == next or winner == turned_around(next) or lists(taken, winner)
-  }
 }

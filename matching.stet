@@ -128,11 +128,7 @@ simd fn count_pairs(offers: [Bid], from: Size, to: Size) -> Int {
   claim result == pairs_led_by(offers, from, to).size
 
   var count = 0
-  for sherd in from..to {
-    invariant count == pairs_led_by(offers, from, sherd).size
-
-    count += Int(leads_a_pair(u32(sherd), offers[sherd]))
-  }
+  for sherd in from..to { count += Int(leads_a_pair(u32(sherd), offers[sherd])) }
 
   count
 }

@@ -76,15 +76,12 @@ fn find_winners(dealt: Deal, edit offers: [Bid], paired: SherdSet) -> List<Sherd
   var suitors = List.filled(layout.share_count(), SherdSet.new(0)), winners = copy suitors
   var sent = List.filled(layout.share_count(), Outbox<Proposal>.new(layout))
   all_propose(dealt, paired, edit offers, edit suitors, edit winners, edit sent)
-  spec chosen = offers
   all_accept(dealt, suitors, sent, edit offers, edit winners)
   prove every sherd in 0..offers.size {
     offers[sherd]
       == if wins(dealt.joins, sherd) { best_bid(dealt.joins, sherd) } else { before[sherd] }
   } by {
     shares.a_sherd_is_in_its_part(layout, before, u32(sherd))
-    shares.a_sherd_is_in_its_part(layout, chosen, u32(sherd))
-    shares.a_sherd_is_in_its_part(layout, offers, u32(sherd))
   }
 
   winners
@@ -123,7 +120,6 @@ fn all_propose(
 
     edit choices = offers.chunk_up_to(share, share_size)
     prove choices == layout.part(old offers, share)
-    prove is_untouched(dealt, share, paired, layout.part(old offers, share))
     suitors[share] = find_suitors(dealt, share, paired, edit choices)
     sent[share] = propose(dealt, share, choices, suitors[share], edit winners[share])
   })
@@ -251,7 +247,6 @@ fn find_suitors(dealt: Deal, share: Int, paired: SherdSet, edit choices: [Bid]) 
 
   choose(dealt, share, edit choices)
   var suitors = with_a_choice(choices)
-  proof shares.a_share_is_a_run(dealt.layout, share)
   suitors.remove_all(paired, first: dealt.layout.first_of(share))
   suitors
 }
@@ -267,9 +262,9 @@ fn choose(dealt: Deal, share: Int, edit choices: [Bid]) {
 
   layout = dealt.layout
   spec mail = inbox(dealt.outboxes, share)
-  proof shares.a_share_is_a_run(layout, share)
   warm_up(choices)
   for sender in 0..dealt.outboxes.size {
+    // Each choice is the best in the mail that has been read so far.
     invariant are_raised(old choices, choices, first, inbox(dealt.outboxes[..sender], share))
 
     spec earlier = inbox(dealt.outboxes[..sender], share)
@@ -380,8 +375,6 @@ fn accept(
     mail.has(proposal)
       == (is_sent_by(dealt, layout.share_of(proposal.from), proposal)
         and layout.share_of(proposal.to) == share)
-  } by {
-    a_proposal_arrives(dealt, share, sent, proposal)
   }
 
   warm_up(choices)
@@ -468,19 +461,6 @@ proof fn a_first_choice_has_a_choice(dealt: Deal, sherd: Int) {
 
   the_best_bid_is_best(dealt.joins, u32(sherd))
   the_best_bid_is_best(dealt.joins, other_of(best))
-  prove best == no_bid or lists(dealt.joins, ranking.turned_around(join_of(u32(sherd), best)))
-}
-
-proof fn a_proposal_arrives(dealt: Deal, share: Int, sent: [Outbox<Proposal>], proposal: Proposal) {
-  require 0 <= share < sent.size, sent.size == dealt.layout.share_count()
-  require every sender in 0..sent.size { are_the_proposals(dealt, sender, sent[sender]) }
-
-  spec home = dealt.layout.share_of(proposal.from)
-  claim inbox(sent, share).has(proposal)
-    == (is_sent_by(dealt, home, proposal) and dealt.layout.share_of(proposal.to) == share)
-
-  prove inbox(sent, share).has(proposal)
-    == (home < sent.size and sent[home].sent_to(share).has(proposal))
 }
 
 proof fn a_winner_is_paired(joins: [Join], sherd: Sherd) {
@@ -495,7 +475,6 @@ proof fn a_winner_is_paired(joins: [Join], sherd: Sherd) {
   the_best_bid_is_best(joins, sherd)
   the_best_bid_is_best(joins, other)
   prove lists(joins, ranking.turned_around(join_of(sherd, best)))
-  prove lists(joins, ranking.turned_around(join_of(other, best_bid(joins, other))))
 }
 
 proof fn winners_are_paired(joins: [Join], before: [Bid], after: [Bid]) {

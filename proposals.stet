@@ -107,9 +107,6 @@ pub fn propose(
   // Each pass tries one candidate of every suitor that's left, so their cache misses overlap.
   var proposals = List<Proposal>()
   while not free.is_empty() {
-    invariant plays_fair(own, joins, offers)
-      and only_moves_the_free(old own, own, offers)
-      and hold_nothing(own, offers)
     invariant are_the_free(own, offers, free) and are_the_pending(own, offers, proposals)
     invariant every proposal in proposals { proposal.to < offers.size }
     invariant own.steps_left() <= (old own).steps_left() - Int(free.size != (old free).size)
@@ -159,7 +156,6 @@ simd fn take_each_best(edit own: Candidates, free: [Sherd]) -> List<Proposal> {
   for i, suitor in free {
     invariant have_moved_on(old own, own, free[..i], hopes)
     invariant every j in i..free.size { own.aim(free[j]) != no_bid }
-    invariant own.steps_left() <= (old own).steps_left() - i
 
     if free.get(i + 2 * prefetch_distance) is some(later) { own.prefetch_cursor(later) }
     if free.get(i + prefetch_distance) is some(later) { own.prefetch_row(later) }
@@ -217,8 +213,6 @@ inline fn sift(
   var free = List<Sherd>()
   proposals.reserve(hopes.size)
   for i, hope in hopes {
-    invariant are_sifted(offers, hopes[..i], old proposals, free, proposals)
-
     if not is_first_round and hopes.get(i + prefetch_distance) is some(later) {
       offers.prefetch(later.to)
     }
@@ -321,17 +315,6 @@ pub fn receive(
 
   var losers = List.filled(batch.size, nobody), count = 0
   for i, proposal in batch {
-    invariant 0 <= count <= i and losers.size == batch.size
-    invariant has_received(
-      layout,
-      share,
-      aims,
-      batch[..i],
-      old own_offers,
-      own_offers,
-      losers[..count],
-    )
-
     if batch.get(i + prefetch_distance) is some(later) {
       own_offers.prefetch(layout.index_of(later.to))
     }
@@ -346,11 +329,9 @@ pub fn receive(
       own_offers,
       losers[..count],
     )
-    spec earlier = losers[..count]
     loser = consider(edit own_offers[layout.index_of(proposal.to)], proposal.offer())
     losers[count] = loser
     count += Int(loser != nobody)
-    prove losers[..count] == and_loser(earlier, loser)
   }
 
   losers.truncate(count)
@@ -467,7 +448,6 @@ proof fn one_more_is_received(
   prove not batch[..i].has(batch[i])
   prove can_be_considered(layout, share, aims, batch[i], now)
   prove keeps_the_best(layout, batch[..i + 1], before, after)
-  prove not losers.has(loser)
   prove loser == nobody or has_lost(layout, share, aims, batch[..i + 1], before, after, loser)
   prove every suitor: Sherd {
     suitor == loser

@@ -140,17 +140,11 @@ inline fn find_ends(count: Size, homes: [u32]) -> List<Int> {
 
     invariant every row in next..count { ends[row] == homes.count(home => home == row) }
 
-    proof one_more_row(homes, next)
     ends[next] += size
     size = ends[next] + 1
   }
 
   ends
-}
-
-proof fn one_more_row(homes: [u32], row: Int) {
-  claim homes.count(home => home < row + 1)
-    == homes.count(home => home < row) + homes.count(home => home == row)
 }
 
 // Whether each row's filled part is inside it, and is followed by `no_bid`.
@@ -171,21 +165,14 @@ inline fn lay_out(ends: [Int], joins: [Join], homes: [u32]) -> List<Bid> {
   // Each front starts at the end of its row, and moves back as the row is filled.
   var bids = List.filled((ends.last() else -1) + 1, no_bid), fronts = ends.list()
   for done, join in joins {
-    invariant are_inside(fronts, ends, bids)
     invariant every row in 0..ends.size {
       bids[fronts[row]..ends[row]] == rough_row(row, joins, homes, done)
     }
 
-    proof a_row_has_room(homes, homes[done], done)
     insert(edit bids, edit fronts, homes[done], bid(join.score, join.b), proof_only(ends))
   }
 
   bids
-}
-
-proof fn a_row_has_room(homes: [u32], row: Int, done: Int) {
-  require homes.get(done) is some(next) and next == row
-  claim homes[..done].count(home => home == row) < homes.count(home => home == row)
 }
 
 // This is enough to sort a row of one or two, as nearly all are, and it takes no branch.
@@ -228,19 +215,13 @@ inline fn sort_each(edit bids: [Bid], ends: [Int]) -> List<Cursor> {
   var cursors = List<Cursor>()
   cursors.reserve_exact(ends.size)
   for next, end in ends {
-    invariant cursors.size == next
     invariant every at in start_of(ends, next)..bids.size { bids[at] == (old bids)[at] }
     invariant every row in 0..next {
       is_sorted_at(cursors[row], old bids, bids, start_of(ends, row), ends[row])
     }
 
     start = if next == 0 { 0 } else { ends[next - 1] + 1 }
-    spec before = bids
-    prove bids[start..end] == (old bids)[start..end]
     if end - start > 2 { sort_best_first(edit bids[start..end]) }
-    prove every row in 0..next {
-      bids[start_of(ends, row)..ends[row]] == before[start_of(ends, row)..ends[row]]
-    }
 
     cursors.push(Cursor { best: bids[start], position: start })
   }
@@ -284,9 +265,7 @@ inline fn sort_short<n>(edit row: [Bid]) {
     invariant is_best_first(sorted) and has_same_bids(sorted[..done], row[..done])
     invariant every k in done..n { sorted[k] == no_bid }
 
-    spec before = sorted
     sink<n>(edit sorted, next)
-    proof sinking_inserts(before, sorted, next, done)
   }
 
   row.copy_from(sorted[..row.size])
@@ -304,28 +283,9 @@ inline fn sink<n>(edit sorted: [Bid; n], next: Bid) {
   var sinking = next
   for k in 0..n {
     invariant sinking == carried(old sorted, next, k)
-    invariant every i in 0..k {
-      sorted[i] == max((old sorted)[i], carried(old sorted, next, i))
-    }
-
-    invariant every i in k..n { sorted[i] == (old sorted)[i] }
 
     (sorted[k], sinking) = (max(sorted[k], sinking), min(sorted[k], sinking))
   }
-}
-
-proof fn sinking_inserts(before: [Bid], after: [Bid], next: Bid, used: Int) {
-  require 0 <= used < before.size, after.size == before.size, next != no_bid
-  require is_best_first(before), every k in used..before.size { before[k] == no_bid }
-  require every k in 0..after.size { after[k] == max(before[k], carried(before, next, k)) }
-  claim is_best_first(after) and every k in used + 1..after.size { after[k] == no_bid }
-  claim every wanted: Bid {
-    after[..used + 1].has(wanted) == (wanted == next or before[..used].has(wanted))
-  }
-
-  at = before.find_where(other => other < next) else used
-  prove at <= used
-  prove after[..used + 1] == before[..at] + [next] + before[at..used]
 }
 
 // Starts to fetch a row's cursor, which `prefetch_bids` will need.

@@ -77,7 +77,7 @@ pub proof fn a_share_is_a_run(layout: Layout, share: Int) {
     layout.owns(share, sherd) == (first <= sherd < first + layout.size_of(share))
   }
 
-  claim sherd_set.is_aligned(first, layout.size_of(share)) by { cases layout.share_bits }
+  claim sherd_set.is_aligned(first, layout.size_of(share))
   claim every sherd: Sherd { (layout.share_of(sherd) < share) == (sherd < first) }
   claim every sherd: Sherd {
     if layout.owns(share, sherd) { layout.index_of(sherd) == sherd - first }
@@ -124,7 +124,6 @@ pub fn add_all(layout: Layout, by_share: [SherdSet], edit whole: SherdSet) {
   }
 
   for share, members in by_share {
-    invariant whole.room == layout.sherd_count
     invariant every sherd in 0..whole.room {
       home = layout.share_of(u32(sherd))
       whole.contains(sherd)
@@ -357,8 +356,6 @@ inline fn find_batch_ends<T: Plain + Equal>(
       ends[share] == mail_for(share, layout, items, addressee, second_copy).size
     }
 
-    invariant never_falls(ends[..next])
-
     ends[next] += ends[next - 1]
   }
 }
@@ -521,8 +518,6 @@ pub fn gather<T: Plain + Equal>(outboxes: [Outbox<T>], share: Int) -> List<T> {
 
   var items = List<T>()
   for sender, outbox in outboxes {
-    invariant items == inbox(outboxes[..sender], share)
-
     if outboxes.get(sender + 16) is some(later) { later.bounds.prefetch(share) }
     if outboxes.get(sender + 8) is some(later) { later.batch_for(share).prefetch(0) }
     items.extend(outbox.batch_for(share))

@@ -42,16 +42,11 @@ pub inline fn SherdSet.of_items<T: Plain>(items: [T], is_member: pure fn(T) -> B
 
   var set = SherdSet.new(items.size)
   for i in 0..items.size / 64 {
-    invariant every j in 0..64 * set.words.size {
-      is_set(set.words, j) == (j < 64 * i and is_member(items[j]))
-    }
-
     group = items[64 * i..64 * i + 64]
     set.words[i] = masks.bitmask_x64(k => is_member(group[k]))
   }
 
   for i in items.size / 64 * 64..items.size {
-    invariant set.room == items.size
     invariant every j in 0..items.size { set.contains(j) == (j < i and is_member(items[j])) }
 
     set.add_if(u32(i), is_member(items[i]))
@@ -96,12 +91,6 @@ pub fn SherdSet.add_share(edit self, first: Size, members: SherdSet) {
   }
 
   for i, word in members.words {
-    invariant every sherd in 0..64 * @words.size {
-      is_set(@words, sherd)
-        == (is_set(old @words, sherd)
-          or (sherd - first < 64 * i and members.contains(sherd - first)))
-    }
-
     @words[first / 64 + i] = with_bits(@words[first / 64 + i], word, first % 64)
   }
 }
@@ -123,11 +112,6 @@ pub fn SherdSet.remove_all(edit self, others: SherdSet, first: Size = 0) {
   }
 
   for i in 0..@words.size {
-    invariant every sherd in 0..64 * @words.size {
-      is_set(@words, sherd)
-        == (is_set(old @words, sherd) and not (sherd < 64 * i and others.contains(first + sherd)))
-    }
-
     @words[i] = without_bits(@words[i], others.words[first / 64 + i], first % 64)
   }
 }
@@ -151,7 +135,6 @@ pub simd fn SherdSet.size(self) -> Size {
     count += word.count_ones()
   }
 
-  proof rank_skips_a_gap(self, @room, 64 * @words.size)
   count
 }
 
@@ -184,7 +167,6 @@ pub fn SherdSet.members(self) -> List<Sherd> {
     proof members_skip_a_gap(self, from, 64 * i + 64)
   }
 
-  proof rank_skips_a_gap(self, @room, 64 * @words.size)
   members
 }
 
@@ -223,9 +205,6 @@ pub fn Numbering.new(set: SherdSet) -> Numbering {
   var groups = List.filled(set.words.size, Group { word: 0, members_before: 0 }), count = 0
   for i, word in set.words {
     invariant count == set.rank(64 * i)
-    invariant every j in 0..i {
-      groups[j].word == set.words[j] and groups[j].members_before == set.rank(64 * j)
-    }
 
     groups[i] = Group { word, members_before: count }
     proof rank_by_word(set, i, 64)
@@ -265,33 +244,17 @@ proof fn rank_by_word(set: SherdSet, i: Int, k: Int) {
   }
 }
 
-proof fn rank_skips_a_gap(set: SherdSet, from: Int, to: Int) {
-  require from <= to, every sherd in from..to { not set.contains(sherd) }
-  claim set.rank(to) == set.rank(from)
-}
-
-proof fn rank_rises(set: SherdSet, lower: Int, higher: Int) {
-  require lower < higher
-  claim set.rank(lower) + Int(set.contains(lower)) <= set.rank(higher)
-}
-
 // The members' ranks are the numbers below the set's size, once each.
 pub proof fn ranks_number_the_members(set: SherdSet) {
   claim every x in 0..set.room {
     if set.contains(x) { set.rank(x) < set.rank(set.room) }
-  } by {
-    rank_rises(set, x, set.room)
   }
 
   claim every y in 0..set.room {
     every x in 0..y {
       if set.contains(x) { set.rank(x) < set.rank(y) }
     }
-  } by {
-    rank_rises(set, x, y)
   }
 
   claim set.rank(64 * set.room.ceil_div(64)) == set.rank(set.room)
-
-  rank_skips_a_gap(set, set.room, 64 * set.words.size)
 }

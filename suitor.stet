@@ -45,9 +45,9 @@ pub fn final_offers(
 
   var offers = no_offers(layout.sherd_count), paired = SherdSet.new(layout.sherd_count)
   loop {
-    invariant offers.size == layout.sherd_count and mirrors(paired, offers)
+    // The better tiers are final, and just this one's open joins have been dealt.
     invariant are_final_down_to(tier.highest + 1, joins, offers)
-    invariant dealt.layout == layout and are_let_in(tier, joins, offers, dealt.joins)
+      and are_let_in(tier, joins, offers, dealt.joins)
     invariant tier.lowest == planner.levels_left() and are_sensible(paired.room, planner.sample)
     decreases tier.lowest
 
@@ -185,10 +185,8 @@ fn winners_among(own: Candidates, offers: [Bid]) -> SherdSet {
   claim are_the_winners(own, offers, result)
 
   layout = own.layout
-  proof shares.a_share_is_a_run(layout, own.share)
   var winners = SherdSet.new(layout.size_of(own.share))
   for i, suitor in own.sherds {
-    invariant winners.room == layout.size_of(own.share)
     invariant every sherd: Sherd {
       if layout.owns(own.share, sherd) {
         winners.contains(layout.index_of(sherd))
@@ -231,13 +229,4 @@ proof fn a_tier_is_final(tier: Tier, joins: [Join], open: [Join], before: [Bid],
   require are_let_in(tier, joins, before, open), only_adds_pairs(before, after, open)
   require every join in open { is_settled(join, after) }
   claim are_final_down_to(tier.lowest, joins, after)
-
-  prove every join in joins { level_of(join) < tier.lowest or is_settled(join, after) } by {
-    a_higher_level_is_a_better_bid(join, before[join.a])
-    a_higher_level_is_a_better_bid(turned_around(join), before[join.b])
-  }
-}
-
-proof fn a_higher_level_is_a_better_bid(join: Join, offer: Bid) {
-  claim if level_of(join_of(join.a, offer)) > level_of(join) { offer > bid(join.score, join.b) }
 }

@@ -194,8 +194,6 @@ proof fn the_next_member(tier: Tier, group: [Join], from: Int, next: Int) {
   claim tier.members(group).get(done) == group[next]
 
   prove tier.members(group[from..next]).size == 0
-  prove tier.members(group[..next + 1]) == tier.members(group[..from]) + [group[next]]
-  prove tier.members(group) == tier.members(group[..next + 1]) + tier.members(group[next + 1..])
 }
 
 // Some join names a sherd that isn't in the collection, or the same sherd twice.
@@ -214,7 +212,6 @@ pub simd fn Tier.checked_joins(self, joins: [Join], sherd_count: u32) -> List<Jo
   var members = List<Join>(), at: Size = 0
   while at + 64 <= joins.size {
     invariant at <= joins.size and members == @members(joins[..at])
-    invariant are_sensible(sherd_count, joins[..at])
 
     group = joins[at..at + 64]
     if mask_of(group, join => is_senseless(join, sherd_count)) != 0 { fail Senseless {} }
@@ -309,7 +306,6 @@ inline fn Tier.keep_half_open(
   // No branch could guess these tests, so each join is stored, and only counted if it passes.
   var end: Int = start
   @each_in_group(joins, at, (done, join) => {
-    invariant 0 <= done <= members.size and start <= end <= start + done
     invariant kept[..end] == (old kept)[..start] + those_half_open(members[..done], paired)
 
     kept[end] = join
@@ -328,9 +324,6 @@ pub inline fn keep_open(edit joins: [Join], paired: SherdSet) -> Size {
   // No branch could guess this test, so each join is stored, and only counted if it passes.
   var count = 0
   for i in 0..joins.size {
-    invariant 0 <= count <= i and joins[i..] == (old joins)[i..]
-    invariant joins[..count] == (old joins)[..i].filter(join => not paired.contains(join.b))
-
     join = joins[i]
     joins[count] = join
     count += Int(not paired.has(join.b))

@@ -117,12 +117,6 @@ proof fn all_have_proposed(
 
   prove are_for(layout, start.joins, all)
   prove holds(start, aims, offers)
-  prove every share in 0..all.size {
-    every proposal: Proposal {
-      is_pending(offers, all[share].aim(proposal.from), proposal)
-        == (is_sent(aims, offers, proposal) and layout.share_of(proposal.from) == share)
-    }
-  }
 
   prove every share in 0..layout.share_count() {
     is_the_mail(layout, aims, offers, share, inbox(sent, share))
@@ -251,7 +245,6 @@ proof fn all_have_received(
     an_offer_only_rises(layout, start, aims, before, offers, sent, rejections, sherd)
   }
 
-  better_offers_keep_aims_fair(start, aims, before, offers)
   prove every suitor: Sherd {
     if suitor < aims.size { is_answered(layout, aims, before, offers, sent, suitor) }
   } by {
@@ -419,7 +412,6 @@ proof fn one_proposal_is_made(
   claim holds(start, new_aims, after) and have_arrived(new_aims, after)
   claim frees_only(aims, offers, new_aims, after, suitor, loser)
 
-  prove holds(start, new_aims, offers)
   if wanted != no_bid {
     courtship.an_aim_is_open(start, new_aims, offers, suitor, wanted)
     better_offers_keep_aims_fair(start, new_aims, offers, after)
