@@ -17,3 +17,6 @@
 4. All joins have one ranking. The two sherds of a join never disagree about where it stands.
 5. A join that makes no sense is refused and pointed out to me. It's never skipped in silence.
 6. Ten million sherds with a few candidates each are matched in seconds, however the scores fall.
+
+## Other rules
+- A simulated dig of one sherd has no joins.

@@ -7,7 +7,9 @@ fall short of the best possible total. Ten million sherds take about a quarter o
 
 ## Using it
 
-Add it with `stet add PATH/TO/THIS/FOLDER museum/sherds`. It needs no grants.
+Add it with `stet add PATH/TO/THIS/FOLDER museum/sherds`. It needs no grants. Adding it takes
+about five minutes, and so does your first `stet prove` on each machine, since Stet proves the
+package's claims again. Checks and builds take seconds.
 
 ```stet
 import museum/sherds { Join }
@@ -116,4 +118,7 @@ compare 150 larger random graphs, and ten million sherds on one, two, three and 
 benchmark's three loads, and in eight layouts that are meant to be slow. One gives bad joins to the
 built vector code. One fails if a layout takes over 1.7 times its usual time, measured against a
 sort on the same cores. That's strictest when it's run alone, since the other scripts slow the sort
-too.
+too. A busy machine can also miss a limit, so a slow layout is tried again for 150 s.
+
+The gate doesn't run slow/new_caller.sh, which takes about ten minutes. It runs the example above in
+a new project, and proves it with an empty cache. Run it after changing a proof.

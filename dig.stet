@@ -33,7 +33,7 @@ pub inline fn agreement(x: Profile, y: Profile) -> Score {
 pub type Dig { pub readonly joins: List<Join>, places: List<u32> }
 
 // Returns the same dig whenever it's given the same numbers. It has four joins for each sherd, so a
-// sherd has eight candidates on average. The last pot may be incomplete.
+// sherd has eight candidates on average. A lone sherd has none. The last pot may be incomplete.
 pub fn Dig.new(sherd_count: SherdCount, seed: Int) -> Dig {
   var rng = random.new(seed), sherds = List.filled_by(sherd_count, place => u32(place))
   rng.shuffle(edit sherds)
