@@ -12,7 +12,10 @@ trap 'rm -rf "$scratch"' EXIT
 stet new "$scratch/caller" tool empty
 cd "$scratch/caller"
 stet add "$package" museum/sherds
-awk '/^```/ { inside = ($0 == "```stet"); next } inside' "$package/README.md" > src/main.stet
+
+# Stet's starter for a package begins with this line, which has each `require` proved.
+printf 'must only panic explicitly\n\n' > src/main.stet
+awk '/^```/ { inside = ($0 == "```stet"); next } inside' "$package/README.md" >> src/main.stet
 
 printf '0 joins 3\n1 joins 2\n4 is left single\n' > ../expected
 stet run src/main.stet > ../printed
