@@ -21,5 +21,37 @@ printf '0 joins 3\n1 joins 2\n4 is left single\n' > ../expected
 stet run src/main.stet > ../printed
 diff ../expected ../printed
 
+# Whatever the input, a caller can meet each `require` of ours from the count that it passed, and
+# look up the join that a failure points to.
+cat > src/any_input.stet <<'STET'
+must only panic explicitly
+
+import museum/sherds { Join, SherdCount }
+import museum/sherds/dig { Dig }
+
+pub fn count_singles(sherd_count: SherdCount, joins: [Join]) -> Int {
+  matching = sherds.pair_up(sherd_count, joins)
+  var singles = 0
+  for sherd in 0..sherd_count { singles += Int(matching.partner(sherd) is none) }
+  singles
+}
+
+pub fn first_bad_join(sherd_count: SherdCount, joins: [Join]) -> Join? {
+  _ = sherds.pair_up(sherd_count, joins) catch bad {
+    match bad {
+      :unknown_sherd(at) | :joined_to_itself(at) => return joins[at]
+    }
+  }
+
+  none
+}
+
+pub fn is_truly_paired(sherd_count: SherdCount, seed: Int, a: u32, b: u32) -> Bool {
+  dig = Dig.new(sherd_count, seed)
+  matching = sherds.pair_up(sherd_count, dig.joins)
+  max(a, b) < sherd_count and dig.were_neighbours(a, b) and matching.partner(a) == b
+}
+STET
+
 # An empty cache stands for the caller's CI, or a colleague's machine.
 STET_CACHE="$scratch/cache" stet prove
