@@ -35,6 +35,8 @@ pub type Dig { pub readonly joins: List<Join>, places: List<u32> }
 // Returns the same dig whenever it's given the same numbers. It has four joins for each sherd, so a
 // sherd has eight candidates on average. A lone sherd has none. The last pot may be incomplete.
 pub fn Dig.new(sherd_count: SherdCount, seed: Int) -> Dig {
+  claim result.sherd_count() == sherd_count
+
   var rng = random.new(seed), sherds = List.filled_by(sherd_count, place => u32(place))
   rng.shuffle(edit sherds)
   site = Site { sherd_count, salt: rng.next() }

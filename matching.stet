@@ -27,9 +27,8 @@ fn is_mutual(offers: [Bid], sherd: Int) -> Bool {
 // Runs the matcher, whose final offers are mutual.
 pub fn find(sherd_count: SherdCount, joins: [Join]) -> Matching fails Senseless {
   claim succeeds == ranking.are_sensible(sherd_count, joins)
-  claim if succeeds {
-    result.sherd_count() == sherd_count and is_greedy(result.pairs(), joins)
-  }
+  claim if succeeds { result.sherd_count() == sherd_count }
+  claim if succeeds { is_greedy(result.pairs(), joins) }
 
   offers = suitor.final_offers(Layout.new(sherd_count), joins)
   proof final_offers_are_greedy(joins, offers)

@@ -56,7 +56,11 @@ pub fn pair_up(sherd_count: SherdCount, joins: [Join]) -> Matching fails BadJoin
       and joins[at].a == joins[at].b
   }
 
+  // A caller's guards can use only claims that are quick to prove. So these three stand alone, as
+  // do the claims that they rest on.
   claim if succeeds { result.sherd_count() == sherd_count }
+  claim if fails BadJoin.unknown_sherd(at) { 0 <= at < joins.size }
+  claim if fails BadJoin.joined_to_itself(at) { 0 <= at < joins.size }
 
   claim if succeeds { is_greedy(result.pairs(), joins) }
   claim never panics
@@ -70,6 +74,9 @@ pub fn pair_up(sherd_count: SherdCount, joins: [Join]) -> Matching fails BadJoin
 
 // Fails with the first bad join.
 fn check_joins(sherd_count: SherdCount, joins: [Join]) fails BadJoin {
+  claim if fails BadJoin.unknown_sherd(at) { 0 <= at < joins.size }
+  claim if fails BadJoin.joined_to_itself(at) { 0 <= at < joins.size }
+
   at = parallel.find_where(joins, join => max(join.a, join.b) >= sherd_count or join.a == join.b)
     else return
   if max(joins[at].a, joins[at].b) >= sherd_count { fail :unknown_sherd(at) }

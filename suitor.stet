@@ -34,9 +34,8 @@ pub fn final_offers(
   least_tier: Size = tiers.default_least_tier,
 ) -> List<Bid> fails tiers.Senseless {
   claim succeeds == are_sensible(layout.sherd_count, joins)
-  claim if succeeds {
-    result.size == layout.sherd_count and pairing.are_final(joins, result)
-  }
+  claim if succeeds { result.size == layout.sherd_count }
+  claim if succeeds { pairing.are_final(joins, result) }
 
   // A bad list is refused before any memory is set aside for the sherds.
   var planner = tiers.Planner.new(layout.sherd_count, joins, least_tier)
