@@ -8,6 +8,9 @@
 - SPEC.md calls for the suitor algorithm, and leaves the way that threads trade work to the builder.
   Here it runs once for each tier of scores. In a tier's first round a sherd accepts only its own
   first choice, and its other suitors propose again. We take that to be within the method.
+- SPEC.md sets no limit on a collection. Here any count below 2^32 is taken, and memory grows with
+  the count, however few joins there are. So a count in the billions can end the caller, the demo or
+  the benchmark by running out of memory. Should counts above some limit be refused instead?
 
 ## Rules that must always hold
 1. I get exactly the pairs that I'd get by sorting all the joins and taking the best one still

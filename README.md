@@ -38,6 +38,9 @@ by their lower sherd and then their higher one, lowest first. List each join onc
 either way round. If two sherds have several joins, the best counts. Set `STET_CORES` to choose the
 number of threads.
 
+Number the sherds without large gaps. Each number below `sherd_count` takes 8 bytes even if it has
+no join, so catalogue numbers that reach a billion need 8 GB.
+
 For sherds to try it on, `import museum/sherds/dig { Dig }`. `Dig.new(sherd_count, seed)` breaks some
 imaginary pots, wears their edges, and scores four `joins` for each sherd. Its `were_neighbours(a, b)`
 tells whether a pair is a true one.
@@ -74,7 +77,7 @@ bytes for each sherd.
 Other layouts cost more, and `rising_band` peaks at 1.2 GB. One chain of rising scores through all
 ten million can't be shared among threads, and takes 2 to 3 seconds. With four joins to a sherd
 (`shuffled_band`) it takes about twice as long, and three times if the list is made to mislead the
-sample that chooses the tiers. That's the slowest that we know.
+sample that chooses the tiers. That's the slowest that we know, and it peaks at 2.7 GB.
 
 ## How it works
 
@@ -102,9 +105,16 @@ For any collection, and with no check of the answer at run time:
 - `pair_up` and `pairs()` always end, and never panic.
 - The simulated edges get a perfect score just when they're identical.
 
-The proofs assume that memory doesn't run out, and that a parallel loop gives the result of a plain
-one, as Stet promises. That's what makes the answer the same on any number of threads. They cover
-the rounds as the matcher plays them, and no other timing.
+The proofs assume that the call doesn't run out of memory or get stopped, and that a parallel loop
+gives the result of a plain one, as Stet promises. That's what makes the answer the same on any
+number of threads. They cover the rounds as the matcher plays them, and no other timing.
+
+To rely on those in your own proofs, put a claim such as `claim never panics` on your function that
+calls `pair_up`. A `must` line can't use the longer proofs. So `must not panic` refuses the call,
+and under `must only panic explicitly` you look up a partner in a list of your own with
+`labels.get(partner) else panic(…)`.
+`stet add` also reports a few unproved guards and loops. None of those can make `pair_up` panic or
+hang.
 
 **Only tested:**
 - that proposals which are delayed or reordered across rounds would give the same pairs
@@ -121,4 +131,5 @@ sort on the same cores. That's strictest when it's run alone, since the other sc
 too. A busy machine can also miss a limit, so a slow layout is tried again for 150 s.
 
 The gate doesn't run slow/new_caller.sh, which takes about ten minutes. It runs the example above in
-a new project, and proves it with an empty cache. Run it after changing a proof.
+a new project, and proves it with an empty cache, along with other calls under
+`must only panic explicitly`. Run it after changing a proof.
