@@ -1,16 +1,7 @@
 # Notes
 
 ## Open questions
-- SPEC.md breaks ties "by sherd numbers" and doesn't say which way. Here the lower numbers win: joins
-  with equal scores are ranked by their lower sherd, and then by their higher one.
-- SPEC.md doesn't say how good a join has to be to count as "convincing". Here any candidate can be
-  taken, even with a score of 0, as in the greedy method. A caller leaves out the joins it distrusts.
-- SPEC.md calls for the suitor algorithm, and leaves the way that threads trade work to the builder.
-  Here it runs once for each tier of scores. In a tier's first round a sherd accepts only its own
-  first choice, and its other suitors propose again. We take that to be within the method.
-- SPEC.md sets no limit on a collection. Here any count below 2^32 is taken, and memory grows with
-  the count, however few joins there are. So a count in the billions can end the caller, the demo or
-  the benchmark by running out of memory. Should counts above some limit be refused instead?
+None.
 
 ## Rules that must always hold
 1. I get exactly the pairs that I'd get by sorting all the joins and taking the best one still
@@ -20,6 +11,17 @@
 4. All joins have one ranking. The two sherds of a join never disagree about where it stands.
 5. A join that makes no sense is refused and pointed out to me. It's never skipped in silence.
 6. Ten million sherds with a few candidates each are matched in seconds, however the scores fall.
+7. When I assemble vessels, no edge is in two joins, kept or set aside, and every sherd is in exactly
+   one vessel.
+8. What I glued stays together, and a vessel exceeds my limit only if glued joins alone connect all
+   its sherds.
+9. I get exactly the assembly that the plain method gives, on any number of threads, however my
+   candidates are ordered. That method takes my glued joins, then each candidate whose edges are both
+   free, best first, and sets aside those that would merge two vessels into one that's over my limit.
 
 ## Other rules
+- Any candidate can be taken, even with a score of 0. A caller leaves out the joins it distrusts.
+- No count is refused for the memory that it needs.
 - A simulated dig of one sherd has no joins.
+- The demo counts a kept join as real only if its two edges were the two sides of one break. It isn't
+  enough that its sherds were neighbours.
