@@ -1,0 +1,11 @@
+// Joins between particular edges of sherds, which vessels are assembled from.
+import ./ranking { Score, Sherd }
+
+// One of a sherd's broken edges, which are numbered from 0.
+pub data End { sherd: Sherd, edge: u8 }
+
+// Two edges that might fit together. It doesn't matter which of them is `a`.
+pub data EdgeJoin { a: End, b: End, score: Score }
+
+// The most sherds that a vessel may have.
+pub type Limit = Int where it >= 1
