@@ -9,3 +9,10 @@ pub data EdgeJoin { a: End, b: End, score: Score }
 
 // The most sherds that a vessel may have.
 pub type Limit = Int where it >= 1
+
+// An end's place in the order of ends, which is by sherd and then by edge.
+pub inline fn End.place(self) -> Int { Int(@sherd) * 256 + @edge }
+
+pub inline fn EdgeJoin.lower_end_first(self) -> EdgeJoin {
+  if @a.place() < @b.place() { self } else { EdgeJoin { a: @b, b: @a, score: @score } }
+}
