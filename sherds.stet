@@ -1,4 +1,4 @@
-// Pairs pottery sherds by how well their broken edges agree.
+// Pairs pottery sherds by how well their broken edges agree, or assembles whole vessels from them.
 //
 //     joins = [Join { a: 0, b: 1, score: 70 }, Join { a: 1, b: 2, score: 90 }]
 //     matching = sherds.pair_up(3, joins)
@@ -9,9 +9,12 @@ pub module
 must only panic explicitly
 
 import parallel
+import ./assembly
+import ./ends
 import ./greedy_rule { is_greedy }
 import ./matching
 import ./ranking { is_known, is_sensible }
+import ./refusals
 
 // Sherds are numbered from 0.
 pub type Sherd = ranking.Sherd
@@ -87,4 +90,39 @@ spec fn is_first_bad(sherd_count: Int, joins: [Join], at: Int) -> Bool {
   0 <= at < joins.size
     and not is_sensible(sherd_count, joins[at])
     and every join in joins[..at] { is_sensible(sherd_count, join) }
+}
+
+// `End { sherd, edge }` is one of a sherd's broken edges, which are numbered from 0. Ends are
+// ordered by sherd, and then by edge.
+pub type End = ends.End
+
+// `EdgeJoin { a, b, score }` says that two ends might fit. It doesn't matter which of them is `a`.
+pub type EdgeJoin = ends.EdgeJoin
+
+// The most sherds that a vessel may have, which is at least 1.
+pub type Limit = ends.Limit
+
+// Has the joins that were `kept` and `set_aside`, and the vessels that they make.
+pub type Assembly = assembly.Assembly
+
+// `:too_large`, `:bad_glued(position, flaw)` or `:bad_candidate(position, flaw)`.
+pub type Refusal = refusals.Refusal
+
+// The first that applies of `:unknown_sherd`, `:joined_to_itself`, `:unknown_edge` and
+// `:already_glued`.
+pub type Flaw = refusals.Flaw
+
+// Assembles vessels from sherds that have these counts of broken edges.
+//
+// The glued joins take their edges first, and are always kept. Then the candidates are ranked by
+// higher score, lower end and higher end, and each is chosen if its edges are both still free. In
+// that order, a chosen one is kept unless it would merge two vessels into one that exceeds the
+// limit. In that case it's set aside, and its edges stay out of use.
+pub fn assemble(
+  edge_counts: [u8],
+  candidates: [EdgeJoin],
+  glued: [EdgeJoin],
+  limit: Limit,
+) -> Assembly fails Refusal {
+  assembly.build(edge_counts, candidates, glued, limit)
 }

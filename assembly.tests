@@ -1,0 +1,88 @@
+import ./finds { end, joins }
+import ./sherds { assemble }
+
+fn Assembly.all_vessels(self) -> List<List<Sherd>> {
+  List.filled_by(@vessel_count(), vessel => @sherds_of(vessel).list())
+}
+
+test "a ring closes at the limit" {
+  candidates = joins("0.0-1.0 (90), 1.1-2.0 (80), 2.1-0.1 (70), 3.0-1.1 (75)")
+  found = assemble([2, 2, 2, 1], candidates, [], limit: 3)
+  expect found.kept == joins("0.0-1.0 (90), 0.1-2.1 (70), 1.1-2.0 (80)")
+  expect found.set_aside.is_empty() and found.all_vessels() == [[0, 1, 2], [3]]
+  expect found.attached_to(end("2.1")) == end("0.1") and found.attached_to(end("3.0")) is none
+}
+
+test "a join is set aside, and its edges stay out of use" {
+  candidates = joins("0.0-1.0 (90), 2.0-3.0 (80), 1.1-2.1 (70), 1.1-4.0 (60), 4.0-2.2 (50)")
+  found = assemble([1, 2, 3, 1, 1], candidates, [], limit: 3)
+  expect found.kept == joins("0.0-1.0 (90), 2.0-3.0 (80), 2.2-4.0 (50)")
+  expect found.set_aside == joins("1.1-2.1 (70)") and found.all_vessels() == [[0, 1], [2, 3, 4]]
+  expect found.attached_to(end("1.1")) is none and found.vessel_of(4) == 1
+}
+
+test "ties go to the lower ends" {
+  found = assemble([2, 1, 1, 1], joins("0.1-1.0 (5), 2.0-0.0 (5), 0.0-3.0 (5)"), [], limit: 2)
+  expect found.kept == joins("0.0-2.0 (5)") and found.set_aside == joins("0.1-1.0 (5)")
+  expect found.all_vessels() == [[0, 2], [1], [3]]
+}
+
+test "glue beats a score and the limit" {
+  candidates = joins("0.0-3.0 (99), 0.1-2.1 (40), 2.2-3.0 (60)")
+  found = assemble([2, 2, 3, 1], candidates, joins("1.0-0.0 (1), 1.1-2.0 (2)"), limit: 2)
+  expect found.kept == joins("0.0-1.0 (1), 0.1-2.1 (40), 1.1-2.0 (2)")
+  expect found.set_aside == joins("2.2-3.0 (60)") and found.all_vessels() == [[0, 1, 2], [3]]
+}
+
+test "one edge each gives the pairs" {
+  found = assemble([1; 5], joins("0.0-1.0 (70), 1.0-2.0 (90), 3.0-0.0 (10)"), [], limit: 2)
+  expect found.kept == joins("0.0-3.0 (10), 1.0-2.0 (90)")
+  expect found.set_aside.is_empty() and found.all_vessels() == [[0, 3], [1, 2], [4]]
+}
+
+test "the best of a repeat counts, and two sherds can meet twice" {
+  candidates = joins("0.0-1.0 (7), 1.0-0.0 (9), 0.1-1.1 (0)")
+  together = assemble([2, 2, 0], candidates, [], limit: 2)
+  expect together.kept == joins("0.0-1.0 (9), 0.1-1.1 (0)")
+  expect together.set_aside.is_empty() and together.all_vessels() == [[0, 1], [2]]
+
+  apart = assemble([2, 2, 0], candidates, [], limit: 1)
+  expect apart.kept.is_empty() and apart.set_aside == joins("0.0-1.0 (9), 0.1-1.1 (0)")
+  expect apart.all_vessels() == [[0], [1], [2]]
+}
+
+test "there may be nothing to assemble" {
+  found = assemble([], [], [], limit: 1)
+  expect found.kept.is_empty() and found.set_aside.is_empty() and found.vessel_count() == 0
+}
+
+test "the first bad glued join is refused, or else the first bad candidate" {
+  expect assemble(
+    [2, 2, 0],
+    joins("0.0-1.0 (5), 0.1-2.0 (5), 0.0-3.0 (5)"),
+    [],
+    limit: 2,
+  ) fails :bad_candidate(1, :unknown_edge)
+  expect assemble([2, 2, 0], joins("0.0-0.7 (5)"), [], limit: 2) fails :bad_candidate(
+    0,
+    :joined_to_itself,
+  )
+  expect assemble([2, 2, 0], joins("3.0-3.0 (5)"), [], limit: 2) fails :bad_candidate(
+    0,
+    :unknown_sherd,
+  )
+  expect assemble(
+    [2, 2, 0],
+    joins("3.0-3.0 (5)"),
+    joins("0.0-1.0 (5), 1.1-0.0 (5)"),
+    limit: 2,
+  ) fails :bad_glued(1, :already_glued)
+}
+
+test "2^32 edges are refused before any join is, and one fewer aren't" {
+  var edge_counts = List<u8>.filled(0xffff_ffff / 255, 255)
+  bad = joins("0.0-0.1 (5)")
+  expect assemble(edge_counts, bad, bad, limit: 2) fails :bad_glued(0, :joined_to_itself)
+  edge_counts.push(1)
+  expect assemble(edge_counts, bad, bad, limit: 2) fails :too_large
+}
