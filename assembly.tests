@@ -1,4 +1,8 @@
-import ./finds { end, joins }
+import random
+import ./finds { end, joins, random_find }
+import ./graphs { random_graph }
+import ./reference/compare_assembly
+import ./reference/plain_assembly
 import ./sherds { assemble }
 
 fn Assembly.all_vessels(self) -> List<List<Sherd>> {
@@ -85,4 +89,67 @@ test "2^32 edges are refused before any join is, and one fewer aren't" {
   expect assemble(edge_counts, bad, bad, limit: 2) fails :bad_glued(0, :joined_to_itself)
   edge_counts.push(1)
   expect assemble(edge_counts, bad, bad, limit: 2) fails :too_large
+}
+
+fn random_limit(edit rng: random.Rng) -> Limit { [1, 2, 3, 5, 12, Int.max_value()][rng.below(6)] }
+
+test "a random find is assembled as the plain method assembles it" (seed: Int) {
+  var rng = random.new(seed)
+  (find, limit) = (random_find(edit rng, 40), random_limit(edit rng))
+  found = assemble(find.edge_counts, find.candidates, find.glued, limit)
+  expected = plain_assembly.assemble(find.edge_counts.size, find.candidates, find.glued, limit)
+  expect compare_assembly.check(found, find.edge_counts, expected) succeeds
+}
+
+test "no edge is in two joins, and every sherd is in one vessel" (seed: Int) {
+  var rng = random.new(seed)
+  find = random_find(edit rng, 40)
+  found = assemble(find.edge_counts, find.candidates, find.glued, random_limit(edit rng))
+
+  used = (found.kept + found.set_aside).flat_map(join => [join.a, join.b].list())
+  expect Set.of(used).size == used.size
+  expect found.all_vessels().flat_map(vessel => vessel).sorted()
+    == List.filled_by(find.edge_counts.size, sherd => u32(sherd))
+}
+
+test "what's glued stays together, and only glue takes a vessel beyond the limit" (seed: Int) {
+  var rng = random.new(seed)
+  (find, limit) = (random_find(edit rng, 40), random_limit(edit rng))
+  found = assemble(find.edge_counts, find.candidates, find.glued, limit)
+  expect find.glued.all(join => found.attached_to(join.a) == join.b)
+  expect find.glued.all(join => found.vessel_of(join.a.sherd) == found.vessel_of(join.b.sherd))
+
+  by_glue_alone = plain_assembly.assemble(find.edge_counts.size, [], find.glued, limit).vessels
+  expect found.all_vessels().all(vessel => vessel.size <= limit or by_glue_alone.has(vessel))
+}
+
+fn jumbled(edit rng: random.Rng, list: [EdgeJoin]) -> List<EdgeJoin> {
+  var turned = list.map(join => EdgeJoin { ..join, a: join.b, b: join.a })
+  rng.shuffle(edit turned)
+  turned
+}
+
+test "the joins' order, their direction and repeated candidates make no difference" (seed: Int) {
+  var rng = random.new(seed)
+  (find, limit) = (random_find(edit rng, 40), random_limit(edit rng))
+  candidates = jumbled(edit rng, find.candidates + find.candidates.first_items(9))
+  expect assemble(find.edge_counts, candidates, jumbled(edit rng, find.glued), limit)
+    == assemble(find.edge_counts, find.candidates, find.glued, limit)
+}
+
+fn by_first_edges(pairs: [sherds.Join]) -> List<EdgeJoin> {
+  pairs.map(pair => {
+    EdgeJoin {
+      a: End { sherd: pair.a, edge: 0 },
+      b: End { sherd: pair.b, edge: 0 },
+      score: pair.score,
+    }
+  })
+}
+
+test "with one edge each, any sherds are assembled into their pairs" (seed: Int) {
+  var rng = random.new(seed)
+  graph = random_graph(edit rng, 60)
+  found = assemble(List<u8>.filled(graph.sherd_count, 1), by_first_edges(graph.joins), [], limit: 2)
+  expect found.kept == by_first_edges(sherds.pair_up(graph.sherd_count, graph.joins).pairs())
 }
