@@ -8,7 +8,7 @@ pub module
 
 import parallel
 import random
-import ./sherds { Join, Score, Sherd, SherdCount }
+import ./sherds { EdgeJoin, End, Join, Score, Sherd, SherdCount }
 
 const sherds_per_ring = 8
 const rings_per_pot = 6
@@ -44,7 +44,7 @@ pub fn Dig.new(sherd_count: SherdCount, seed: Int) -> Dig {
   // Each sherd's right and lower edges are tried against the real neighbour and against a stranger.
   var joins = parallel.filled_by(if sherd_count < 2 { 0 } else { 4 * sherd_count }, i => {
     place = i / 4
-    direction: Direction = if i % 2 == 0 { :right } else { :down }
+    direction = direction_of(i)
     real = if i % 4 < 2 { site.neighbour(place, direction) } else { none }
     other = real else site.stranger(place, i)
     Join { a: u32(place), b: u32(other), score: site.score(place, other, direction) }
@@ -70,7 +70,45 @@ pub fn Dig.were_neighbours(self, a: Sherd, b: Sherd) -> Bool {
   })
 }
 
-type Direction = right | down
+// Every sherd has four edges. From 0 to 3, they're its right, lower, left and upper ones.
+pub fn Dig.edge_counts(self) -> List<u8> { List<u8>.filled(@sherd_count(), 4) }
+
+// Returns the same candidates as `joins`, with the edges that were compared.
+pub fn Dig.edge_joins(self) -> List<EdgeJoin> {
+  parallel.filled_by(@joins.size, i => {
+    (join, direction) = (@joins[i], direction_of(i))
+    EdgeJoin {
+      a: End { sherd: join.a, edge: direction.own_edge },
+      b: End { sherd: join.b, edge: direction.facing_edge },
+      score: join.score,
+    }
+  })
+}
+
+// Whether two ends were really the two sides of one break.
+pub fn Dig.were_joined(self, a: End, b: End) -> Bool {
+  require a.sherd < @sherd_count(), b.sherd < @sherd_count()
+
+  @leads_to(a, b) or @leads_to(b, a)
+}
+
+fn Dig.leads_to(self, own: End, facing: End) -> Bool {
+  Direction.all.any(direction => {
+    own.edge == direction.own_edge
+      and facing.edge == direction.facing_edge
+      and next_place(@places[own.sherd], direction) == Int(@places[facing.sherd])
+  })
+}
+
+table Direction | own_edge: u8 | facing_edge: u8 {
+  right         | 0            | 2
+  down          | 1            | 3
+}
+
+// The direction in which the join at this position looks from its `a`.
+inline fn direction_of(position: Int) -> Direction {
+  if position % 2 == 0 { :right } else { :down }
+}
 
 // A ring closes on itself, but there's nothing below a pot's lowest ring.
 inline fn next_place(place: Int, direction: Direction) -> Int? {
