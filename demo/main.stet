@@ -1,19 +1,26 @@
-// Digs up some sherds, pairs them, and says how well that went.
+// Digs up some sherds, pairs or assembles them, and says how well that went.
 import cli
-import sherds { SherdCount }
+import sherds { Limit, SherdCount }
 import ../dig { Dig, perfect_score }
 
-// Pairs the sherds of a simulated dig.
+// Pairs the sherds of a simulated dig, or assembles them into vessels.
 data Options {
   count: SherdCount = 10_000_000,  // how many sherds to dig up
   seed: Int = 1,                   // picks the dig
+  limit: Limit? = none,            // assemble vessels of up to this many sherds, instead of pairing
 }
 
-Options is cli.Cli { count as "--sherds N", seed as "--seed N" }
+Options is cli.Cli {
+  count as "--sherds N", seed as "--seed N", limit as "--limit N"
+}
 
 fn main() -> u8 {
   options = cli.read<Options>("demo") catch e { return cli.report(e) }
+  if options.limit is some(limit) { assemble(options, limit) } else { pair_up(options) }
+  0
+}
 
+fn pair_up(options: Options) {
   start = Clock.monotonic()
   dig = Dig.new(options.count, options.seed)
   dug = Clock.monotonic()
@@ -31,8 +38,23 @@ fn main() -> u8 {
     percent = 100.0 * F64(pair.score) / F64(perfect_score)
     Console.print("sherd {pair.a} joins sherd {pair.b}, with {percent.to_fixed(2)}% agreement")
   }
+}
 
-  0
+fn assemble(options: Options, limit: Limit) {
+  start = Clock.monotonic()
+  dig = Dig.new(options.count, options.seed)
+  (edge_counts, candidates) = (dig.edge_counts(), dig.edge_joins())
+  dug = Clock.monotonic()
+  assembly = sherds.assemble(edge_counts, candidates, [], limit)
+  took = Clock.monotonic() - dug
+  Log.line("digging took {(dug - start).ms()} ms, and assembling {took.ms()} ms")
+
+  print_count("sherds", options.count)
+  print_count("candidate joins", candidates.size)
+  print_count("vessels", assembly.vessel_count())
+  print_count("kept joins", assembly.kept.size)
+  print_count("  real ones", assembly.kept.count(join => dig.were_joined(join.a, join.b)))
+  print_count("joins set aside", assembly.set_aside.size)
 }
 
 fn print_count(label: Str, count: Int) {

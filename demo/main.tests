@@ -27,3 +27,20 @@ test "it reports on a small dig" {
 test "a count that's out of range is refused" {
   expect run_main(["--sherds", "4294967296"]) == (2, "")
 }
+
+test "given a limit, it assembles the dig instead" {
+  expected = """
+    sherds                     100
+    candidate joins            400
+    vessels                      4
+    kept joins                 163
+      real ones                147
+    joins set aside             18
+
+    """
+  expect run_main(["--sherds", "100", "--limit", "48"]) == (0, expected)
+}
+
+test "a limit below 1 is refused" {
+  expect run_main(["--sherds", "100", "--limit", each("0", "-1")]) == (2, "")
+}
