@@ -5,6 +5,7 @@ import parallel
 import random
 import ../bench/loads { Load }
 import ../bench/shapes { Shape }
+import ../dig { Dig }
 import ../sherds { Join }
 
 const sherd_count = 10_000_000
@@ -32,25 +33,37 @@ table shape_limit(shape: Shape) -> Int {
   :shuffled_band => 6800
 }
 
+const assembly_limit = 5500
+
 fn main() {
   cores.at_most(4)
   var sort_time = min(time_a_sort(), time_a_sort())
   for shape in Shape.all {
-    check(shape.name, shape.joins(sherd_count), shape_limit(shape), edit sort_time)
+    check_pairing(shape.name, shape.joins(sherd_count), shape_limit(shape), edit sort_time)
   }
 
   for load in Load.all {
-    check(load.name, load.joins(sherd_count), load_limit(load), edit sort_time)
+    check_pairing(load.name, load.joins(sherd_count), load_limit(load), edit sort_time)
   }
+
+  dig = Dig.new(sherd_count, 1)
+  (edge_counts, candidates) = (dig.edge_counts(), dig.edge_joins())
+  check("vessels", assembly_limit, edit sort_time, () => {
+    _ = sherds.assemble(edge_counts, candidates, [], limit: 48)
+  })
+}
+
+fn check_pairing(name: Str, joins: [Join], limit: Int, edit sort_time: Duration) {
+  check(name, limit, edit sort_time, () => { _ = sherds.pair_up(sherd_count, joins).pairs() })
 }
 
 // `sort_time` is the best so far, so that one sort in a busy moment can't excuse a slow layout.
-fn check(name: Str, joins: [Join], limit: Int, edit sort_time: Duration) {
+fn check<E>(name: Str, limit: Int, edit sort_time: Duration, work: fn() fails E) {
   deadline = Clock.monotonic() + patience
   while Clock.monotonic() < deadline {
     sort_time = min(sort_time, time_a_sort())
     start = Clock.monotonic()
-    _ = sherds.pair_up(sherd_count, joins).pairs()
+    work()
     took = Clock.monotonic() - start
     percent = 100 * took.micros() / sort_time.micros()
     Console.print("{name}: {took.ms()} ms, which is {percent}% of a sort, and may be {limit}%")
