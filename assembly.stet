@@ -30,7 +30,7 @@ pub fn build(edge_counts: [u8], candidates: [EdgeJoin], glued: [EdgeJoin], limit
   edges = Edges.of(edge_counts) else fail :too_large
   glued_edges = refusals.glued_edges(edges, glued)
   refusals.check_candidates(edges, candidates)
-  chosen = choosing.choose(edges, candidates, glued_edges)
+  chosen = choosing.choose(edges, candidates, glued_edges, proof_only(glued))
 
   var forest = Forest.new(edge_counts.size)
   forest.glue(glued)

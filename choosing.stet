@@ -1,43 +1,94 @@
 // Chooses among the candidates, by having the matcher pair edges as it otherwise pairs sherds.
 
+part proofs/choosing
+
 must only panic explicitly
 
 import parallel
-import ./edges { Edges }
-import ./ends { EdgeJoin }
+import ./choice_rule {
+  chosen_from, is_best_first, is_choice, is_free, is_offered, is_taken_or_beaten,
+}
+import ./edges { Edge, Edges, numbers_follow_the_ends }
+import ./ends { EdgeJoin, are_apart, are_sensible, is_known, is_sensible, share_an_edge, upright }
+import ./greedy_rule { is_greedy }
 import ./matching
 import ./ranking { Join }
+import ./refusals { marks }
 import ./sherd_set { SherdSet }
 
-// Returns the candidates that the greedy method takes once the `glued` edges are out of use. They
+// Returns the candidates that the greedy method takes once the `used` edges are out of use. They
 // come best first, each with its lower end as `a`.
-pub fn choose(edges: Edges, candidates: [EdgeJoin], glued: SherdSet) -> List<EdgeJoin> {
-  var chosen = by_end(edges, pair_edges(edges, candidates, glued))
+pub fn choose(
+  edges: Edges,
+  candidates: [EdgeJoin],
+  used: SherdSet,
+  glued: ProofOnly<List<EdgeJoin>>,
+) -> List<EdgeJoin> {
+  proved require are_sensible(edges.counts, candidates), marks(used, edges, glued)
+  claim result == chosen_from(candidates, glued)
+  claim is_choice(result, candidates, glued) and is_best_first(result)
+
+  open = open_joins(edges, candidates, used, glued)
+  spec offered = open
+  pairs = pair_edges(edges, open)
+  var chosen = by_end(edges, pairs)
+  proof the_pairs_make_a_choice(edges, candidates, glued, offered, pairs, chosen)
+  sort_best_first(edit chosen)
+  proof choice_rule.there_is_only_one_choice(chosen, candidates, glued)
+  chosen
+}
+
+fn sort_best_first(edit chosen: [EdgeJoin]) {
+  proved require are_apart(chosen)
+  claim is_permutation(chosen, old chosen) and are_apart(chosen) and is_best_first(chosen)
 
   // No two of these have the same lower end, so their higher ends never have to break a tie.
   parallel.sort_with(edit chosen, (x, y) => {
     x.score > y.score or (x.score == y.score and x.a.place() < y.a.place())
   })
-
-  chosen
 }
 
-fn pair_edges(edges: Edges, candidates: [EdgeJoin], glued: SherdSet) -> List<Join> {
-  open = parallel.filter(by_number(edges, candidates), join => {
-    not glued.has(join.a) and not glued.has(join.b)
-  })
+// It takes `open`, so that that's freed before the pairs are turned back into ends.
+fn pair_edges(edges: Edges, take open: List<Join>) -> List<Join> {
+  proved require ranking.are_sensible(edges.total, open)
+  claim is_greedy(result, old open) and every pair in result { pair.a < pair.b < edges.total }
 
   found = matching.find(edges.total, open) catch _ { never }
   found.pairs()
 }
 
+fn open_joins(
+  edges: Edges,
+  candidates: [EdgeJoin],
+  used: SherdSet,
+  glued: ProofOnly<List<EdgeJoin>>,
+) -> List<Join> {
+  proved require are_sensible(edges.counts, candidates), marks(used, edges, glued)
+  claim are_the_open(edges, candidates, glued, result)
+  claim ranking.are_sensible(edges.total, result)
+
+  parallel.filter(
+    by_number(edges, candidates),
+    join => not is_in(used, join.a) and not is_in(used, join.b),
+  )
+}
+
+// `parallel.filter` is proved for any list, so its test has to take any number.
+inline fn is_in(used: SherdSet, edge: Edge) -> Bool { edge < used.room and used.has(edge) }
+
 fn by_number(edges: Edges, joins: [EdgeJoin]) -> List<Join> {
+  proved require are_sensible(edges.counts, joins)
+  claim all_stand_for(edges, result, joins) and ranking.are_sensible(edges.total, result)
+
   parallel.map(joins, join => {
     Join { a: edges.number_of(join.a), b: edges.number_of(join.b), score: join.score }
   })
 }
 
 fn by_end(edges: Edges, joins: [Join]) -> List<EdgeJoin> {
+  proved require ranking.are_sensible(edges.total, joins)
+  claim all_stand_for(edges, joins, result)
+
   all = edges.all_ends()
   parallel.map(joins, join => EdgeJoin { a: all[join.a], b: all[join.b], score: join.score })
 }

@@ -5,7 +5,7 @@ import ./refusals
 
 fn chosen(edge_counts: [u8], candidates: [EdgeJoin], glued: [EdgeJoin]) -> List<EdgeJoin> {
   edges = Edges.of(edge_counts) else panic("refused")
-  choose(edges, candidates, refusals.glued_edges(edges, glued))
+  choose(edges, candidates, refusals.glued_edges(edges, glued), proof_only(glued))
 }
 
 test "a candidate that wants a glued edge doesn't stand in another's way" {

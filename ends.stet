@@ -14,11 +14,18 @@ pub type Limit = Int where it >= 1
 pub inline fn End.place(self) -> Int { Int(@sherd) * 256 + @edge }
 
 pub inline fn EdgeJoin.lower_end_first(self) -> EdgeJoin {
+  claim result == upright(self)
+
   if @a.place() < @b.place() { self } else { EdgeJoin { a: @b, b: @a, score: @score } }
 }
 
 pub spec fn is_below(x: End, y: End) -> Bool {
   x.sherd < y.sherd or (x.sherd == y.sherd and x.edge < y.edge)
+}
+
+// A join is upright if its lower end is `a`.
+pub spec fn upright(join: EdgeJoin) -> EdgeJoin {
+  if is_below(join.a, join.b) { join } else { EdgeJoin { a: join.b, b: join.a, score: join.score } }
 }
 
 pub spec fn is_known(edge_counts: [u8], end: End) -> Bool {

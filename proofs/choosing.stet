@@ -1,0 +1,118 @@
+// Why the greedy pairs of the edges' numbers are the chosen candidates.
+part of choosing
+
+// Whether `numbered` is this join, written with its edges' numbers.
+spec fn stands_for(edges: Edges, numbered: Join, join: EdgeJoin) -> Bool {
+  is_known(edges.counts, join.a)
+    and is_known(edges.counts, join.b)
+    and numbered.a == edges.number(join.a)
+    and numbered.b == edges.number(join.b)
+    and numbered.score == join.score
+}
+
+spec fn all_stand_for(edges: Edges, numbered: [Join], joins: [EdgeJoin]) -> Bool {
+  numbered.size == joins.size
+    and every i in 0..joins.size { stands_for(edges, numbered[i], joins[i]) }
+}
+
+// Whether `open` stands for just the candidates that are free of glue.
+spec fn are_the_open(
+  edges: Edges,
+  candidates: [EdgeJoin],
+  glued: [EdgeJoin],
+  open: [Join],
+) -> Bool {
+  (every numbered in open {
+    any join in candidates { stands_for(edges, numbered, join) and is_free(join, glued) }
+  })
+    and every join in candidates {
+      if is_free(join, glued) {
+        any numbered in open { stands_for(edges, numbered, join) }
+      }
+    }
+}
+
+proof fn the_pairs_make_a_choice(
+  edges: Edges,
+  candidates: [EdgeJoin],
+  glued: [EdgeJoin],
+  open: [Join],
+  pairs: [Join],
+  chosen: [EdgeJoin],
+) {
+  require are_the_open(edges, candidates, glued, open), is_greedy(pairs, open)
+  require every pair in pairs { pair.a < pair.b }
+  require all_stand_for(edges, pairs, chosen)
+
+  claim is_choice(chosen, candidates, glued)
+
+  prove every i in 0..chosen.size {
+    is_offered(chosen[i], candidates) and is_free(chosen[i], glued)
+  } by {
+    a_pair_is_a_free_candidate(edges, candidates, glued, open, pairs[i], chosen[i])
+  }
+
+  prove are_apart(chosen)
+  prove every join in candidates {
+    if is_free(join, glued) { is_taken_or_beaten(upright(join), chosen) }
+  } by {
+    if open.first_where(numbered => stands_for(edges, numbered, join)) is some(numbered) {
+      a_loser_loses_by_its_ends_too(edges, pairs, chosen, numbered, join)
+    }
+  }
+}
+
+proof fn a_pair_is_a_free_candidate(
+  edges: Edges,
+  candidates: [EdgeJoin],
+  glued: [EdgeJoin],
+  open: [Join],
+  pair: Join,
+  taken: EdgeJoin,
+) {
+  require are_the_open(edges, candidates, glued, open), ranking.lists(open, pair)
+  require pair.a < pair.b, stands_for(edges, pair, taken)
+
+  claim is_offered(taken, candidates) and is_free(taken, glued)
+}
+
+proof fn a_loser_loses_by_its_ends_too(
+  edges: Edges,
+  pairs: [Join],
+  chosen: [EdgeJoin],
+  numbered: Join,
+  join: EdgeJoin,
+) {
+  require all_stand_for(edges, pairs, chosen), every pair in pairs { pair.a < pair.b }
+  require stands_for(edges, numbered, join), greedy_rule.is_taken_or_beaten(numbered, pairs)
+
+  claim is_taken_or_beaten(upright(join), chosen)
+
+  prove every i in 0..pairs.size {
+    if greedy_rule.share_a_sherd(pairs[i], numbered) and not ranking.outranks(numbered, pairs[i]) {
+      share_an_edge(chosen[i], upright(join)) and not choice_rule.outranks(upright(join), chosen[i])
+    }
+  } by {
+    the_rankings_agree(edges, numbered, join, pairs[i], chosen[i])
+  }
+}
+
+proof fn the_rankings_agree(
+  edges: Edges,
+  numbered: Join,
+  join: EdgeJoin,
+  pair: Join,
+  taken: EdgeJoin,
+) {
+  require stands_for(edges, numbered, join), stands_for(edges, pair, taken), pair.a < pair.b
+
+  claim greedy_rule.share_a_sherd(pair, numbered) == share_an_edge(taken, upright(join))
+  claim ranking.outranks(numbered, pair) == choice_rule.outranks(upright(join), taken)
+
+  numbers_follow_the_ends(edges, join.a, join.b)
+  numbers_follow_the_ends(edges, taken.a, taken.b)
+  numbers_follow_the_ends(edges, join.a, taken.a)
+  numbers_follow_the_ends(edges, join.a, taken.b)
+  numbers_follow_the_ends(edges, join.b, taken.a)
+  numbers_follow_the_ends(edges, join.b, taken.b)
+}
