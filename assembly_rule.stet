@@ -36,6 +36,7 @@ pub spec fn with_join(lowest: [Int], join: EdgeJoin) -> [Int] {
 
 pub spec fn with_joins(lowest: [Int], joins: [EdgeJoin]) -> [Int] {
   claim result.size == lowest.size
+  claim if is_grouping(lowest) and are_within(lowest.size, joins) { is_grouping(result) }
 
   last = joins.last() else return lowest
   with_join(with_joins(lowest, joins[..joins.size - 1]), last)

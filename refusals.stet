@@ -3,7 +3,7 @@
 must only panic explicitly
 
 import parallel
-import ./edges { Edges }
+import ./edges { Edges, are_too_many }
 import ./ends { EdgeJoin, End, are_apart, are_sensible, is_known, is_used }
 import ./sherd_set { SherdSet }
 
@@ -105,4 +105,27 @@ inline fn flaw_of(edges: Edges, join: EdgeJoin) -> Flaw? {
   if max(join.a.sherd, join.b.sherd) >= edges.counts.size { return :unknown_sherd }
   if join.a.sherd == join.b.sherd { return :joined_to_itself }
   if edges.has(join.a) and edges.has(join.b) { none } else { :unknown_edge }
+}
+
+// Whether this is the refusal that's due, of all that might apply.
+pub spec fn is_due(
+  refusal: Refusal,
+  edge_counts: [u8],
+  candidates: [EdgeJoin],
+  glued: [EdgeJoin],
+) -> Bool {
+  match refusal {
+    :too_large => are_too_many(edge_counts)
+    :bad_glued(at, flaw) =>
+      not are_too_many(edge_counts) and is_first_bad_glued(edge_counts, glued, at, flaw)
+    :bad_candidate(at, flaw) => not are_too_many(edge_counts)
+      and can_be_glued(edge_counts, glued)
+      and is_first_bad_candidate(edge_counts, candidates, at, flaw)
+  }
+}
+
+pub spec fn are_acceptable(edge_counts: [u8], candidates: [EdgeJoin], glued: [EdgeJoin]) -> Bool {
+  not are_too_many(edge_counts)
+    and can_be_glued(edge_counts, glued)
+    and are_sensible(edge_counts, candidates)
 }

@@ -10,6 +10,7 @@ must only panic explicitly
 
 import parallel
 import ./assembly
+import ./choice_rule { chosen_from }
 import ./ends
 import ./greedy_rule { is_greedy }
 import ./matching
@@ -124,5 +125,21 @@ pub fn assemble(
   glued: [EdgeJoin],
   limit: Limit,
 ) -> Assembly fails Refusal {
+  claim succeeds == refusals.are_acceptable(edge_counts, candidates, glued)
+  claim if fails Refusal(refusal) { refusals.is_due(refusal, edge_counts, candidates, glued) }
+
+  // As with `pair_up`, these stand alone so that a caller's guards can use them.
+  claim if succeeds { result.edge_counts() == edge_counts }
+  claim if fails Refusal.bad_glued(at, _) { 0 <= at < glued.size }
+  claim if fails Refusal.bad_candidate(at, _) { 0 <= at < candidates.size }
+
+  claim if succeeds {
+    result.is_made_of(chosen_from(candidates, glued), glued, limit)
+  }
+
+  claim if succeeds { result.does_no_harm(glued, limit) }
+  claim never panics
+  claim terminates
+
   assembly.build(edge_counts, candidates, glued, limit)
 }
