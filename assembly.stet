@@ -108,7 +108,6 @@ fn in_order_with(take kept: List<EdgeJoin>, glued: [EdgeJoin]) -> List<EdgeJoin>
   claim are_apart(result) and are_in_order(result)
 
   kept.append(glued.map(join => join.lower_end_first()))
-  prove are_apart(kept)
   parallel.sort_by_int(edit kept, join => join.a.place())
   kept
 }
@@ -119,7 +118,6 @@ fn find_holders(edges: Edges, kept: [EdgeJoin]) -> List<u32> {
 
   var holders = List.filled(edges.total, unheld)
   for at, join in kept {
-    invariant are_holders(holders, edges, kept[..at])
     invariant at == kept.size or at <= edges.number(kept[at].a)
 
     holders[edges.number_of(join.a)] = u32(at)

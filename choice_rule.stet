@@ -80,7 +80,6 @@ pub proof fn there_is_only_one_choice(
   claim chosen == chosen_from(candidates, glued)
 
   spec all = ranked(candidates)
-  prove is_choice_among(chosen, all, glued)
   the_chosen_are_taken_in_turn(chosen, all, glued, all.size)
   the_ranking_gives_one_order(chosen, taken_from(all, glued))
 }

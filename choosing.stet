@@ -8,8 +8,8 @@ import parallel
 import ./choice_rule {
   chosen_from, is_best_first, is_choice, is_free, is_offered, is_taken_or_beaten,
 }
-import ./edges { Edge, Edges, numbers_follow_the_ends }
-import ./ends { EdgeJoin, are_apart, are_sensible, is_known, is_sensible, share_an_edge, upright }
+import ./edges { Edge, Edges }
+import ./ends { EdgeJoin, are_apart, are_sensible, is_known, share_an_edge, upright }
 import ./greedy_rule { is_greedy }
 import ./matching
 import ./ranking { Join }

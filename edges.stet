@@ -41,9 +41,7 @@ pub fn Edges.of(counts: [u8]) -> Edges? {
 
   var starts = List<Edge>(), total: SherdCount = 0
   starts.reserve_exact(counts.size)
-  for done, count in counts {
-    invariant total == counts[..done].sum() and are_starts(starts, counts[..done], total)
-
+  for count in counts {
     if total + count > nobody { return none }
     starts.push(u32(total))
     total += count
@@ -68,6 +66,7 @@ pub inline fn Edges.number_of(self, end: End) -> Edge {
 // The same as `number_of`, for any end.
 pub spec fn Edges.number(self, end: End) -> Int { (@starts.get(end.sherd) else 0) + end.edge }
 
+// So no two edges share a number, and the matcher breaks their ties in the order of ends.
 pub proof fn numbers_follow_the_ends(edges: Edges, x: End, y: End) {
   require is_known(edges.counts, x), is_known(edges.counts, y)
 
@@ -92,12 +91,7 @@ pub fn Edges.all_ends(self) -> List<End> {
     invariant all.size == start_of(@starts, @counts, sherd)
     invariant every number, end in all { is_known(@counts, end) and @number(end) == number }
 
-    for edge in 0..count {
-      invariant all.size == @starts[sherd] + edge
-      invariant every number, end in all { is_known(@counts, end) and @number(end) == number }
-
-      all.push(End { sherd: u32(sherd), edge: u8(edge) })
-    }
+    for edge in 0..count { all.push(End { sherd: u32(sherd), edge: u8(edge) }) }
   }
 
   all

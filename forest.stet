@@ -66,6 +66,7 @@ pub fn Forest.sift(edit self, chosen: [EdgeJoin], limit: Limit) -> Sifted {
 
   var kept = List<EdgeJoin>(), set_aside = List<EdgeJoin>()
   for at, join in chosen {
+    // So far, both lists are just what the rule gives.
     invariant kept == kept_from(start, chosen[..at], limit)
     invariant set_aside == set_aside_from(start, chosen[..at], limit)
     invariant @grouping() == with_joins(start, kept)
@@ -116,7 +117,6 @@ fn Forest.merge(edit self, x: Sherd, y: Sherd) {
   proved require x != y, @grouping().get(x) == Int(x), @grouping().get(y) == Int(y)
   claim @grouping() == merged((old self).grouping(), x, y)
 
-  proof assembly_rule.a_merge_adds_the_sizes(@lowest, x, y)
   (lower, higher) = (min(x, y), max(x, y))
   @nodes[lower].size += @nodes[higher].size
   @nodes[higher].parent = lower

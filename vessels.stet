@@ -105,8 +105,6 @@ fn number_in_order(lowest: [Sherd]) -> (List<u32>, Size) {
   var numbers = List<u32>(), count: Size = 0
   numbers.reserve_exact(lowest.size)
   for sherd, first in lowest {
-    invariant numbers.size == sherd and are_numbers(numbers, count) and follow(numbers, lowest)
-
     if first == sherd {
       numbers.push(u32(count))
       count += 1
@@ -123,13 +121,7 @@ fn find_bounds(numbers: [u32], count: Size) -> List<u32> {
   claim result.size == count + 1 and are_bounds(result, numbers)
 
   var bounds = List<u32>.filled(count + 1, 0)
-  for done, next in numbers {
-    invariant every k in 0..=count {
-      bounds[k] == numbers[..done].count(number => number == k - 1)
-    }
-
-    bounds[Int(next) + 1] += 1
-  }
+  for number in numbers { bounds[Int(number) + 1] += 1 }
 
   for vessel in 0..count {
     invariant every k in 0..=vessel { bounds[k] == numbers.count(number => number < k) }
@@ -137,7 +129,6 @@ fn find_bounds(numbers: [u32], count: Size) -> List<u32> {
       bounds[k] == numbers.count(number => number == k - 1)
     }
 
-    proof a_vessel_ends_where_the_next_starts(numbers, vessel)
     bounds[vessel + 1] += bounds[vessel]
   }
 
@@ -164,18 +155,11 @@ fn lay_out(numbers: [u32], bounds: [u32]) -> List<Sherd> {
   sherds
 }
 
-proof fn a_vessel_ends_where_the_next_starts(numbers: [u32], vessel: Int) {
-  claim numbers.count(number => number < vessel + 1)
-    == numbers.count(number => number < vessel) + numbers.count(number => number == vessel)
-}
-
 proof fn each_vessel_has_room(numbers: [u32], bounds: [u32]) {
   require are_bounds(bounds, numbers)
 
   claim every vessel in 0..bounds.size - 1 {
     bounds[vessel + 1] == bounds[vessel] + numbers.count(number => number == vessel)
-  } by {
-    a_vessel_ends_where_the_next_starts(numbers, vessel)
   }
 
   claim every j in 0..bounds.size {

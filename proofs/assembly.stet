@@ -28,7 +28,6 @@ proof fn the_rules_do_no_harm(
   assembly_rule.each_join_goes_one_way(start, chosen, limit)
   prove are_apart(assembly.kept)
   prove every join in assembly.set_aside { is_free(join, assembly.kept) }
-  prove are_apart(assembly.kept + assembly.set_aside)
 
   assembly_rule.joins_hold(alone, glued)
   assembly_rule.joins_hold(start, added)

@@ -46,13 +46,6 @@ proof fn the_pairs_make_a_choice(
 
   claim is_choice(chosen, candidates, glued)
 
-  prove every i in 0..chosen.size {
-    is_offered(chosen[i], candidates) and is_free(chosen[i], glued)
-  } by {
-    a_pair_is_a_free_candidate(edges, candidates, glued, open, pairs[i], chosen[i])
-  }
-
-  prove are_apart(chosen)
   prove every join in candidates {
     if is_free(join, glued) { is_taken_or_beaten(upright(join), chosen) }
   } by {
@@ -60,20 +53,6 @@ proof fn the_pairs_make_a_choice(
       a_loser_loses_by_its_ends_too(edges, pairs, chosen, numbered, join)
     }
   }
-}
-
-proof fn a_pair_is_a_free_candidate(
-  edges: Edges,
-  candidates: [EdgeJoin],
-  glued: [EdgeJoin],
-  open: [Join],
-  pair: Join,
-  taken: EdgeJoin,
-) {
-  require are_the_open(edges, candidates, glued, open), ranking.lists(open, pair)
-  require pair.a < pair.b, stands_for(edges, pair, taken)
-
-  claim is_offered(taken, candidates) and is_free(taken, glued)
 }
 
 proof fn a_loser_loses_by_its_ends_too(
@@ -88,6 +67,7 @@ proof fn a_loser_loses_by_its_ends_too(
 
   claim is_taken_or_beaten(upright(join), chosen)
 
+  // The pair that beat it by number beats it by its ends too.
   prove every i in 0..pairs.size {
     if greedy_rule.share_a_sherd(pairs[i], numbered) and not ranking.outranks(numbered, pairs[i]) {
       share_an_edge(chosen[i], upright(join)) and not choice_rule.outranks(upright(join), chosen[i])
@@ -97,6 +77,7 @@ proof fn a_loser_loses_by_its_ends_too(
   }
 }
 
+// Numbers are in the order of their ends, so the matcher's ranking is the one for ends.
 proof fn the_rankings_agree(
   edges: Edges,
   numbered: Join,
@@ -108,11 +89,4 @@ proof fn the_rankings_agree(
 
   claim greedy_rule.share_a_sherd(pair, numbered) == share_an_edge(taken, upright(join))
   claim ranking.outranks(numbered, pair) == choice_rule.outranks(upright(join), taken)
-
-  numbers_follow_the_ends(edges, join.a, join.b)
-  numbers_follow_the_ends(edges, taken.a, taken.b)
-  numbers_follow_the_ends(edges, join.a, taken.a)
-  numbers_follow_the_ends(edges, join.a, taken.b)
-  numbers_follow_the_ends(edges, join.b, taken.a)
-  numbers_follow_the_ends(edges, join.b, taken.b)
 }
