@@ -5,6 +5,9 @@ runs the suitor algorithm on all cores. The pairs are exactly those that come fr
 joins and greedily taking the best one still available, whatever the number of threads. That may
 fall short of the best possible total. Ten million sherds take about a quarter of a second.
 
+It can also match each of a sherd's edges, and [assemble whole vessels](#assembling-vessels). That
+takes about three seconds.
+
 ## Using it
 
 Add it with `stet add PATH/TO/THIS/FOLDER museum/sherds`. It needs no grants. Adding it takes
@@ -45,6 +48,60 @@ For sherds to try it on, `import museum/sherds/dig { Dig }`. `Dig.new(sherd_coun
 imaginary pots, wears their edges, and scores four `joins` for each sherd. Its `were_neighbours(a, b)`
 tells whether a pair is a true one.
 
+## Assembling vessels
+
+```stet
+import museum/sherds { EdgeJoin, End }
+
+fn end(sherd: u32, edge: u8) -> End { End { sherd, edge } }
+
+fn main() {
+  edge_counts: List<u8> = [1, 2, 2, 1]
+  glued = [EdgeJoin { a: end(0, 0), b: end(1, 0), score: 1 }]
+  candidates = [
+    EdgeJoin { a: end(1, 1), b: end(2, 0), score: 80 },
+    EdgeJoin { a: end(3, 0), b: end(2, 1), score: 60 },
+  ]
+
+  assembly = sherds.assemble(edge_counts, candidates, glued, limit: 3)
+  for vessel in 0..assembly.vessel_count() {
+    Console.print("{assembly.sherds_of(vessel)}")  // [0, 1, 2] and [3]
+  }
+
+  for join in assembly.set_aside { Console.print("look at {join.a.sherd} and {join.b.sherd}") }
+}
+```
+
+Each sherd has from 0 to 255 edges, numbered from 0. An *end* is a sherd and one of its edges, and
+ends are ordered by sherd and then by edge. Candidates can come in any order, either way round, and
+may repeat. The limit, at least 1, is the most sherds that a vessel may have. Without a useful one,
+false joins chain nearly all the sherds together.
+
+1. The glued joins take their edges, whatever their scores. They're all kept, even beyond the limit.
+2. The candidates are ranked by higher score, then by their lower end, and then by their higher end,
+   lowest first. Going down the ranking, each is chosen if its two edges are both free.
+3. Best first, a chosen join is kept if its sherds are already in one vessel, or if their two vessels
+   together don't exceed the limit. Otherwise it's set aside, and its edges stay out of use.
+
+| Of the assembly | What it gives |
+|-|-|
+| `kept` | The kept joins, glued ones included, in order of their lower ends. The lower end is `a`. |
+| `set_aside` | The joins that were set aside, best first. The lower end is `a`. |
+| `attached_to(end)` | The end that a kept join attaches to this one, or none. The edge has to exist, which `has_edge(end)` tests. |
+| `vessel_count()` | How many vessels there are, counting lone sherds. They're numbered from 0, in order of their lowest sherds. |
+| `sherds_of(vessel)` | A vessel's sherds, in rising order. |
+| `vessel_of(sherd)` | The number of a sherd's vessel. The sherd has to be below `sherd_count()`. |
+
+`assemble` fails with a `Refusal`. That's `:too_large` for 2^32 or more sherds or edges in all, or
+else `:bad_glued(position, flaw)` for the first bad glued join, or else
+`:bad_candidate(position, flaw)`. The flaw is the first that applies of `:unknown_sherd`,
+`:joined_to_itself`, `:unknown_edge` and, for a glued join, `:already_glued`.
+
+Each edge takes 8 bytes while the joins are chosen, even if it has no candidate.
+
+A `Dig` has `edge_counts()`, which are all 4, and the same candidates by edge as `edge_joins()`. Its
+`were_joined(a, b)` tells whether two ends were the two sides of one break.
+
 ## The demo
 
     $ stet build demo/main.stet -o tmp/demo && tmp/demo --sherds 10000000 --seed 1
@@ -57,6 +114,17 @@ tells whether a pair is a true one.
     sherd 0 joins sherd 9178240, with 92.85% agreement
     sherd 1 joins sherd 5299817, with 99.75% agreement
     sherd 3 joins sherd 8932668, with 98.35% agreement
+
+Given a limit, it assembles vessels instead. The dig's pots had 48 sherds each.
+
+    $ tmp/demo --sherds 10000000 --seed 1 --limit 48
+    digging took 730 ms, and assembling 2991 ms
+    sherds              10,000,000
+    candidate joins     40,000,000
+    vessels                427,069
+    kept joins          15,204,445
+      real ones         14,699,303
+    joins set aside      3,121,875
 
 ## Speed
 
@@ -79,6 +147,9 @@ ten million can't be shared among threads, and takes 2 to 3 seconds. With four j
 (`shuffled_band`) it takes about twice as long, and three times if the list is made to mislead the
 sample that chooses the tiers. That's the slowest that we know, and it peaks at 2.7 GB.
 
+Assembling the dig takes 3 to 4 seconds on four cores, and 9 on one. The demo then peaks at 2.6 GB,
+of which the dig and its candidates are 1.3 GB.
+
 ## How it works
 
 The joins are let in a tier at a time, from the best down (tiers.stet), and the suitor algorithm
@@ -93,6 +164,10 @@ share sends the others a batch of proposals, and then gets back a batch of its s
 refused or displaced. A thread only writes to the share that it's working on, so there are no locks.
 When few suitors are still free, one thread finishes them off.
 
+To assemble vessels, all the edges get one run of numbers (edges.stet), and the same matcher pairs
+those (choosing.stet). One thread then takes the chosen joins, best first, through a union-find
+(forest.stet).
+
 ## What's proved
 
 For any collection, and with no check of the answer at run time:
@@ -103,6 +178,16 @@ For any collection, and with no check of the answer at run time:
   mutual, and never gives two sherds the same partner.
 - `pairs()` lists just the pairs that `partner` gives, once each and in order.
 - `pair_up` and `pairs()` always end, and never panic.
+- `assemble` refuses just what's described above, with the right list, position and flaw.
+- Its kept joins, joins set aside and vessels are the ones that the three steps give, in the orders
+  described (choice_rule.stet and assembly_rule.stet). They depend only on which candidates are
+  offered, and not on their order, their direction or repeats.
+- No edge is in two joins, kept or set aside. `attached_to` gives just what the kept joins attach.
+- Every sherd is in exactly one vessel, and no vessel is empty. Two sherds share a vessel just when
+  kept joins connect them.
+- Every glued join is kept. A vessel exceeds the limit only if glued joins alone connect all its
+  sherds.
+- `assemble` always ends, and never panics.
 - The simulated edges get a perfect score just when they're identical.
 
 The proofs assume that the call doesn't run out of memory or get stopped, and that a parallel loop
@@ -110,7 +195,7 @@ gives the result of a plain one, as Stet promises. That's what makes the answer 
 number of threads. They cover the rounds as the matcher plays them, and no other timing.
 
 To rely on those in your own proofs, put a claim such as `claim never panics` on your function that
-calls `pair_up`. A `must` line can't use the longer proofs. So `must not panic` refuses the call,
+calls `pair_up` or `assemble`. A `must` line can't use the longer proofs. So `must not panic` refuses the call,
 and under `must only panic explicitly` you look up a partner in a list of your own with
 `labels.get(partner) else panic(…)`.
 `stet add` also reports a few unproved guards and loops. None of those can make `pair_up` panic or
@@ -118,7 +203,8 @@ hang.
 
 **Only tested:**
 - that proposals which are delayed or reordered across rounds would give the same pairs
-- that the matcher finishes in good time
+- that the matcher and `assemble` finish in good time
+- that the order and direction of the glued joins make no difference to an assembly
 - the rest of the simulated dig, and the demo
 
 The matcher is also compared with a plain greedy method (reference/greedy.stet) on every four-sherd
@@ -130,6 +216,10 @@ built vector code. One fails if a layout takes over 1.7 times its usual time, me
 sort on the same cores. That's strictest when it's run alone, since the other scripts slow the sort
 too. A busy machine can also miss a limit, so a slow layout is tried again for 150 s.
 
-The gate doesn't run slow/new_caller.sh, which takes about ten minutes. It runs the example above in
-a new project, and proves it with an empty cache, along with other calls under
+`assemble` is compared with a plain method of its own (reference/plain_assembly.stet) on random
+collections. test/whole_vessels.stet does that for a partly glued dig and a long chain of ten million
+sherds each, and for a million with many ties on one, two, three and all threads.
+
+The gate doesn't run slow/new_caller.sh, which takes about ten minutes. It runs the examples above in
+a new project, and proves them with an empty cache, along with other calls under
 `must only panic explicitly`. Run it after changing a proof.
