@@ -59,6 +59,7 @@ pub fn build(edge_counts: [u8], candidates: [EdgeJoin], glued: [EdgeJoin], limit
   claim if fails Refusal(refusal) { refusals.is_due(refusal, edge_counts, candidates, glued) }
   claim if fails Refusal.bad_glued(at, _) { 0 <= at < glued.size }
   claim if fails Refusal.bad_candidate(at, _) { 0 <= at < candidates.size }
+  claim if succeeds { result.sherd_count() == edge_counts.size }
   claim if succeeds { result.edge_counts() == edge_counts }
   claim if succeeds {
     result.is_made_of(chosen_from(candidates, glued), glued, limit)
@@ -70,6 +71,9 @@ pub fn build(edge_counts: [u8], candidates: [EdgeJoin], glued: [EdgeJoin], limit
   glued_edges = refusals.glued_edges(edges, glued)
   refusals.check_candidates(edges, candidates)
   chosen = choosing.choose(edges, candidates, glued_edges, proof_only(glued))
+
+  // A caller's shorter search needs this step.
+  proof a_choice_can_be_used(edges.counts, chosen, candidates, glued)
   put_together(edges, chosen, glued, limit)
 }
 
@@ -80,6 +84,7 @@ fn put_together(
   limit: Limit,
 ) -> Assembly {
   proved require can_be_used(edges.counts, chosen, glued)
+  claim result.sherd_count() == (old edges).counts.size
   claim result.edge_counts() == (old edges).counts
   claim result.is_made_of(chosen, glued, limit)
   claim result.does_no_harm(glued, limit)

@@ -76,11 +76,13 @@ fn open_joins(
 // `parallel.filter` is proved for any list, so its test has to take any number.
 inline fn is_in(used: SherdSet, edge: Edge) -> Bool { edge < used.room and used.has(edge) }
 
+// With `parallel.map`, a caller's proof wouldn't know that the joins have been checked.
 fn by_number(edges: Edges, joins: [EdgeJoin]) -> List<Join> {
   proved require are_sensible(edges.counts, joins)
   claim all_stand_for(edges, result, joins) and ranking.are_sensible(edges.total, result)
 
-  parallel.map(joins, join => {
+  parallel.filled_by(joins.size, i => {
+    join = joins[i]
     Join { a: edges.number_of(join.a), b: edges.number_of(join.b), score: join.score }
   })
 }
@@ -90,5 +92,8 @@ fn by_end(edges: Edges, joins: [Join]) -> List<EdgeJoin> {
   claim all_stand_for(edges, joins, result)
 
   all = edges.all_ends()
-  parallel.map(joins, join => EdgeJoin { a: all[join.a], b: all[join.b], score: join.score })
+  parallel.filled_by(joins.size, i => {
+    join = joins[i]
+    EdgeJoin { a: all[join.a], b: all[join.b], score: join.score }
+  })
 }

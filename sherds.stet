@@ -129,10 +129,11 @@ pub fn assemble(
   claim if fails Refusal(refusal) { refusals.is_due(refusal, edge_counts, candidates, glued) }
 
   // As with `pair_up`, these stand alone so that a caller's guards can use them.
-  claim if succeeds { result.edge_counts() == edge_counts }
+  claim if succeeds { result.sherd_count() == edge_counts.size }
   claim if fails Refusal.bad_glued(at, _) { 0 <= at < glued.size }
   claim if fails Refusal.bad_candidate(at, _) { 0 <= at < candidates.size }
 
+  claim if succeeds { result.edge_counts() == edge_counts }
   claim if succeeds {
     result.is_made_of(chosen_from(candidates, glued), glued, limit)
   }

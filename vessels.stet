@@ -5,8 +5,10 @@ must only panic explicitly
 import ./ranking { Sherd, nobody }
 
 // `numbers` has each sherd's vessel. `bounds` has where each vessel starts in `sherds`, and then
-// where the last one ends.
+// where the last one ends. The `where` repeats part of a claim, so that a caller's guards can use
+// it.
 pub type Vessels { pub readonly numbers: List<u32>, sherds: List<Sherd>, bounds: List<u32> }
+  where numbers.all(number => number < bounds.size - 1)
   claim are_numbers(@numbers, @bounds.size - 1) and are_bounds(@bounds, @numbers)
   claim are_laid_out(@sherds, @bounds, @numbers)
 
@@ -77,11 +79,7 @@ pub fn Vessels.new(lowest: [Sherd]) -> Vessels {
   Vessels { numbers, sherds, bounds }
 }
 
-pub fn Vessels.count(self) -> Size {
-  claim every number in @numbers { number < result }
-
-  @bounds.size - 1
-}
+pub fn Vessels.count(self) -> Size { @bounds.size - 1 }
 
 // Returns a vessel's sherds in rising order.
 pub fn Vessels.sherds_of(self, vessel: Int) -> [Sherd] {
@@ -100,6 +98,7 @@ pub fn Vessels.sherds_of(self, vessel: Int) -> [Sherd] {
 fn number_in_order(lowest: [Sherd]) -> (List<u32>, Size) {
   proved require are_lowest(lowest)
   claim result.0.size == lowest.size
+  claim result.0.all(number => number < result.1)
   claim are_numbers(result.0, result.1) and follow(result.0, lowest)
 
   var numbers = List<u32>(), count: Size = 0
@@ -118,7 +117,8 @@ fn number_in_order(lowest: [Sherd]) -> (List<u32>, Size) {
 
 fn find_bounds(numbers: [u32], count: Size) -> List<u32> {
   proved require are_numbers(numbers, count)
-  claim result.size == count + 1 and are_bounds(result, numbers)
+  claim result.size == count + 1
+  claim are_bounds(result, numbers)
 
   var bounds = List<u32>.filled(count + 1, 0)
   for number in numbers { bounds[Int(number) + 1] += 1 }

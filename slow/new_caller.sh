@@ -14,19 +14,25 @@ cd "$scratch/caller"
 stet add "$package" museum/sherds
 
 # Stet's starter for a package begins with this line, which has each `require` proved.
-printf 'must only panic explicitly\n\n' > src/main.stet
-awk '/^```/ { inside = ($0 == "```stet"); next } inside' "$package/README.md" >> src/main.stet
+try_example() {
+  printf 'must only panic explicitly\n\n' > "$2"
+  awk -v wanted="$1" '/^```/ { inside = ($0 == "```stet" && ++seen == wanted); next } inside' \
+    "$package/README.md" >> "$2"
+  printf '%b' "$3" > ../expected
+  stet run "$2" > ../printed
+  diff ../expected ../printed
+}
 
-printf '0 joins 3\n1 joins 2\n4 is left single\n' > ../expected
-stet run src/main.stet > ../printed
-diff ../expected ../printed
+mkdir src/vessels
+try_example 1 src/main.stet '0 joins 3\n1 joins 2\n4 is left single\n'
+try_example 2 src/vessels/main.stet '[0, 1, 2]\n[3]\nlook at 2 and 3\n'
 
 # Whatever the input, a caller can meet each `require` of ours from the count that it passed, and
 # look up the join that a failure points to.
 cat > src/any_input.stet <<'STET'
 must only panic explicitly
 
-import museum/sherds { Join, SherdCount }
+import museum/sherds { EdgeJoin, End, Join, Limit, SherdCount }
 import museum/sherds/dig { Dig }
 
 pub fn count_singles(sherd_count: SherdCount, joins: [Join]) -> Int {
@@ -50,6 +56,29 @@ pub fn is_truly_paired(sherd_count: SherdCount, seed: Int, a: u32, b: u32) -> Bo
   dig = Dig.new(sherd_count, seed)
   matching = sherds.pair_up(sherd_count, dig.joins)
   max(a, b) < sherd_count and dig.were_neighbours(a, b) and matching.partner(a) == b
+}
+
+pub fn vessel_mates(edge_counts: [u8], candidates: [EdgeJoin], limit: Limit, sherd: u32) -> Int {
+  assembly = sherds.assemble(edge_counts, candidates, [], limit)
+  if sherd >= edge_counts.size { return 0 }
+  assembly.sherds_of(assembly.vessel_of(sherd)).size - 1
+}
+
+pub fn across(edge_counts: [u8], candidates: [EdgeJoin], limit: Limit, end: End) -> End? {
+  assembly = sherds.assemble(edge_counts, candidates, [], limit)
+  if assembly.has_edge(end) { assembly.attached_to(end) } else { none }
+}
+
+pub fn refused_join(edge_counts: [u8], candidates: [EdgeJoin], glued: [EdgeJoin]) -> EdgeJoin? {
+  _ = sherds.assemble(edge_counts, candidates, glued, limit: 2) catch refusal {
+    match refusal {
+      :too_large => return none
+      :bad_glued(at, _) => return glued[at]
+      :bad_candidate(at, _) => return candidates[at]
+    }
+  }
+
+  none
 }
 STET
 
