@@ -147,7 +147,7 @@ ten million can't be shared among threads, and takes 2 to 3 seconds. With four j
 (`shuffled_band`) it takes about twice as long, and three times if the list is made to mislead the
 sample that chooses the tiers. That's the slowest that we know, and it peaks at 2.7 GB.
 
-Assembling the dig takes 3 to 4 seconds on four cores, and 9 on one. The demo then peaks at 2.6 GB,
+Assembling the dig takes 3 to 4 seconds on four cores, and 10 on one. The demo peaks at 2.6 GB,
 of which the dig and its candidates are 1.3 GB.
 
 ## How it works
