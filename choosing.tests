@@ -5,6 +5,7 @@ import ./refusals
 
 fn chosen(edge_counts: [u8], candidates: [EdgeJoin], glued: [EdgeJoin]) -> List<EdgeJoin> {
   edges = Edges.of(edge_counts) else panic("refused")
+  refusals.check_candidates(edges, candidates)
   choose(edges, candidates, refusals.glued_edges(edges, glued), proof_only(glued))
 }
 
