@@ -194,12 +194,13 @@ The proofs assume that the call doesn't run out of memory or get stopped, and th
 gives the result of a plain one, as Stet promises. That's what makes the answer the same on any
 number of threads. They cover the rounds as the matcher plays them, and no other timing.
 
-To rely on those in your own proofs, put a claim such as `claim never panics` on your function that
-calls `pair_up` or `assemble`. A `must` line can't use the longer proofs. So `must not panic` refuses the call,
-and under `must only panic explicitly` you look up a partner in a list of your own with
+To rely on those in your own proofs, put a claim about the result on your function that calls
+`pair_up` or `assemble`. A `claim never panics` there wasn't proved when we last tried it. A `must`
+line can't use the longer proofs. So `must not panic` refuses the call, and under
+`must only panic explicitly` you look up a partner in a list of your own with
 `labels.get(partner) else panic(…)`.
-`stet add` also reports a few unproved guards and loops. None of those can make `pair_up` panic or
-hang.
+`stet add` also reports a few unproved guards and loops. None of those can make `pair_up` or
+`assemble` panic or hang.
 
 **Only tested:**
 - that proposals which are delayed or reordered across rounds would give the same pairs
