@@ -18,7 +18,7 @@ test "a join is a candidate of both its sherds, and the best comes first" {
   ]
 
   layout = Layout { sherd_count: 4, share_bits: 1 }
-  dealt = Deal.first(layout, joins, tiers.all_joins)
+  dealt = Deal.first(layout, joins, tiers.all_from(0))
   var by_share = List.filled_by(
     2,
     share => Candidates.new(layout, share, dealt.still_open(share, SherdSet.new(4))),

@@ -1,6 +1,6 @@
 // Collections for the tests to match.
 import random
-import ./ranking { Join }
+import ./ranking { Join, Score }
 
 pub fn join(a: Int, b: Int, score: Int) -> Join { Join { a: u32(a), b: u32(b), score: u32(score) } }
 
@@ -17,4 +17,11 @@ pub fn random_graph(edit rng: random.Rng, most_sherds: Int) -> Graph {
   }
 
   Graph { sherd_count, joins }
+}
+
+// Returns one of the scores or a number next to it, or else the lowest or highest that there can
+// be.
+pub fn random_minimum(edit rng: random.Rng, scores: [Score]) -> Score {
+  if scores.is_empty() or rng.chance(0.1) { return [Score(0), 0xffff_ffff][rng.below(2)] }
+  u32((Int(scores[rng.below(scores.size)]) + rng.between(-1, 1)).clamp(0, 0xffff_ffff))
 }

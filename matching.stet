@@ -2,7 +2,9 @@
 import parallel
 import ./greedy_rule { is_greedy, is_taken_or_beaten }
 import ./pairing
-import ./ranking { Bid, Join, Sherd, SherdCount, join_of, no_bid, nobody, other_of, score_of }
+import ./ranking {
+  Bid, Join, Score, Sherd, SherdCount, join_of, no_bid, nobody, other_of, reaching, score_of,
+}
 import ./shares { Layout }
 import ./suitor
 import ./tiers { Senseless }
@@ -25,13 +27,14 @@ fn is_mutual(offers: [Bid], sherd: Int) -> Bool {
 }
 
 // Runs the matcher, whose final offers are mutual.
-pub fn find(sherd_count: SherdCount, joins: [Join]) -> Matching fails Senseless {
+pub fn find(sherd_count: SherdCount, joins: [Join], minimum: Score = 0) -> Matching
+    fails Senseless {
   claim succeeds == ranking.are_sensible(sherd_count, joins)
   claim if succeeds { result.sherd_count() == sherd_count }
-  claim if succeeds { is_greedy(result.pairs(), joins) }
+  claim if succeeds { is_greedy(result.pairs(), reaching(joins, minimum)) }
 
-  offers = suitor.final_offers(Layout.new(sherd_count), joins)
-  proof final_offers_are_greedy(joins, offers)
+  offers = suitor.final_offers(Layout.new(sherd_count), joins, minimum: minimum)
+  proof final_offers_are_greedy(reaching(joins, minimum), offers)
   Matching { offers }
 }
 

@@ -18,7 +18,7 @@ test "just the sherds that are each other's first choice are paired" (seed: Int)
   graph = random_graph(edit rng, 150)
   layout = Layout { sherd_count: graph.sherd_count, share_bits: rng.between(2, 8) }
   var offers = List.filled(graph.sherd_count, no_bid), paired = SherdSet.new(graph.sherd_count)
-  dealt = Deal.first(layout, graph.joins, tiers.all_joins)
+  dealt = Deal.first(layout, graph.joins, tiers.all_from(0))
   pair_first_choices(dealt, edit offers, edit paired)
 
   choices = List.filled_by(graph.sherd_count, sherd => first_choice(graph.joins, sherd))

@@ -55,6 +55,11 @@ pub spec fn are_sensible(sherd_count: Int, joins: [Join]) -> Bool {
   every join in joins { is_sensible(sherd_count, join) }
 }
 
+// The joins that score at least the minimum.
+pub spec fn reaching(joins: [Join], minimum: Score) -> [Join] {
+  joins.filter(join => join.score >= minimum)
+}
+
 // The ranking: by score, then by the lower sherd's number, and then by the higher one's.
 pub spec fn outranks(x: Join, y: Join) -> Bool {
   if x.score != y.score { return x.score > y.score }

@@ -14,7 +14,7 @@ import ./choice_rule { chosen_from }
 import ./ends
 import ./greedy_rule { is_greedy }
 import ./matching
-import ./ranking { is_known, is_sensible }
+import ./ranking { is_known, is_sensible, reaching }
 import ./refusals
 
 // Sherds are numbered from 0.
@@ -48,7 +48,10 @@ BadJoin is Shown {
 // joins and taking each one whose sherds are both still free. Joins with equal scores are ranked by
 // their lower sherd and then their higher one, lowest first. The joins can be in any order, and two
 // sherds can have several between them.
-pub fn pair_up(sherd_count: SherdCount, joins: [Join]) -> Matching fails BadJoin {
+//
+// Joins that score less than the minimum are skipped, but a bad one is refused whatever it scores.
+pub fn pair_up(sherd_count: SherdCount, joins: [Join], minimum: Score = 0) -> Matching
+    fails BadJoin {
   claim succeeds == every join in joins { is_sensible(sherd_count, join) }
   claim if fails BadJoin.unknown_sherd(at) {
     is_first_bad(sherd_count, joins, at) and not is_known(sherd_count, joins[at])
@@ -66,11 +69,15 @@ pub fn pair_up(sherd_count: SherdCount, joins: [Join]) -> Matching fails BadJoin
   claim if fails BadJoin.unknown_sherd(at) { 0 <= at < joins.size }
   claim if fails BadJoin.joined_to_itself(at) { 0 <= at < joins.size }
 
-  claim if succeeds { is_greedy(result.pairs(), joins) }
+  claim if succeeds { is_greedy(result.pairs(), reaching(joins, minimum)) }
+  claim if succeeds {
+    every pair in result.pairs() { pair.score >= minimum }
+  }
+
   claim never panics
   claim terminates
 
-  matching.find(sherd_count, joins) catch _ {
+  matching.find(sherd_count, joins, minimum) catch _ {
     check_joins(sherd_count, joins)
     never
   }

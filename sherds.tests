@@ -1,5 +1,5 @@
 import random
-import ./graphs { join, random_graph }
+import ./graphs { join, random_graph, random_minimum }
 import ./reference/greedy
 
 test "a displaced suitor settles for its next choice" {
@@ -85,4 +85,46 @@ test "the order of the joins, and which way round they are, make no difference" 
   var turned = graph.joins.map(each => join(each.b, each.a, each.score))
   rng.shuffle(edit turned)
   expect pair_up(graph.sherd_count, turned) == pair_up(graph.sherd_count, graph.joins)
+}
+
+test "a join that scores exactly the minimum counts" {
+  joins = [join(0, 1, 70), join(1, 2, 90), join(3, 0, 10)]
+  expect pair_up(5, joins, minimum: 10).pairs() == [join(0, 3, 10), join(1, 2, 90)]
+
+  found = pair_up(5, joins, minimum: 11)
+  expect found.pairs() == [join(1, 2, 90)] and found.partner(0) is none
+}
+
+test "each listing of a join has to reach the minimum by itself" {
+  joins = [join(0, 1, 7), join(1, 0, 9)]
+  expect pair_up(2, joins, minimum: 8).pairs() == [join(0, 1, 9)]
+  expect pair_up(2, joins, minimum: 10).pairs().is_empty()
+}
+
+test "the minimum can be the lowest or the highest score" {
+  joins = [join(0, 1, 0), join(2, 3, 0xffff_ffff)]
+  expect pair_up(4, joins, minimum: 0).pairs() == joins
+  expect pair_up(4, joins, minimum: 0xffff_ffff).pairs() == [join(2, 3, 0xffff_ffff)]
+}
+
+test "a bad join below the minimum is still refused, by its position in the whole list" {
+  var joins = List.filled_by(5000, i => join(i % 99, 99, i + 1))
+  (at, minimum) = (each(0, 64, 2500, 4999), u32(each(1, 3000, 0xffff_ffff)))
+  joins[at] = join(100, 0, 0)
+  expect pair_up(100, joins, minimum) fails :unknown_sherd(at)
+  joins[at] = join(7, 7, 0)
+  expect pair_up(100, joins, minimum) fails :joined_to_itself(at)
+}
+
+test "a minimum gives the pairs of the rest of the list, and only takes weak ones away" (
+  seed: Int,
+) {
+  var rng = random.new(seed)
+  graph = random_graph(edit rng, 60)
+  minimum = random_minimum(edit rng, graph.joins.map(each => each.score))
+  found = pair_up(graph.sherd_count, graph.joins, minimum)
+  expect found.pairs() == greedy.pairs(graph.joins, minimum)
+  expect found == pair_up(graph.sherd_count, graph.joins.filter(each => each.score >= minimum))
+  expect found.pairs()
+    == pair_up(graph.sherd_count, graph.joins).pairs().filter(pair => pair.score >= minimum)
 }

@@ -17,7 +17,9 @@ import ./dealing { Deal }
 import ./opening
 import ./pairing { are_open, is_paired_by, is_settled, mirrors, only_adds_pairs }
 import ./proposals { prefetch_distance }
-import ./ranking { Bid, Join, Sherd, are_sensible, bid, join_of, lists, no_bid, turned_around }
+import ./ranking {
+  Bid, Join, Score, Sherd, are_sensible, bid, join_of, lists, no_bid, reaching, turned_around,
+}
 import ./shares { Layout }
 import ./sherd_set { SherdSet }
 import ./tiers { Tier, level_of }
@@ -26,19 +28,21 @@ import ./tiers { Tier, level_of }
 // sherds can form one chain, so once there are this few free suitors, one thread follows them all.
 const default_solo_limit = 8192
 
-// Returns the offer that each sherd ends up with, unless some join makes no sense.
+// Returns the offer that each sherd ends up with, from the joins that reach the minimum. It fails
+// if any join makes no sense.
 pub fn final_offers(
   layout: Layout,
   joins: [Join],
   solo_limit: Size = default_solo_limit,
   least_tier: Size = tiers.default_least_tier,
+  minimum: Score = 0,
 ) -> List<Bid> fails tiers.Senseless {
   claim succeeds == are_sensible(layout.sherd_count, joins)
   claim if succeeds { result.size == layout.sherd_count }
-  claim if succeeds { pairing.are_final(joins, result) }
+  claim if succeeds { pairing.are_final(reaching(joins, minimum), result) }
 
   // A bad list is refused before any memory is set aside for the sherds.
-  var planner = tiers.Planner.new(layout.sherd_count, joins, least_tier)
+  var planner = tiers.Planner.new(layout.sherd_count, joins, least_tier, minimum)
   var tier = planner.first()
   var dealt = Deal.first(layout, joins, tier)
 
@@ -48,6 +52,7 @@ pub fn final_offers(
     invariant are_final_down_to(tier.highest + 1, joins, offers)
       and are_let_in(tier, joins, offers, dealt.joins)
     invariant tier.lowest == planner.levels_left() and are_sensible(paired.room, planner.sample)
+    invariant planner.floor == tiers.lowest_level(minimum)
     decreases tier.lowest
 
     spec (before, open) = (offers, dealt.joins)

@@ -1,5 +1,5 @@
 import random
-import ./graphs { random_graph }
+import ./graphs { random_graph, random_minimum }
 import ./matching
 import ./reference/greedy
 
@@ -12,6 +12,15 @@ test "shares of any size, and any number of rounds and tiers, give the greedy me
   layout = Layout { sherd_count: graph.sherd_count, share_bits: rng.below(7) }
   offers = final_offers(layout, graph.joins, solo_limit: each(0, 3, 60), least_tier: each(0, 1000))
   expect matching.from_offers(offers).pairs() == greedy.pairs(graph.joins)
+}
+
+test "a minimum gives the greedy method's pairs, wherever it falls among the tiers" (seed: Int) {
+  var rng = random.new(seed)
+  graph = random_graph(edit rng, 60)
+  layout = Layout { sherd_count: graph.sherd_count, share_bits: rng.below(7) }
+  minimum = random_minimum(edit rng, graph.joins.map(join => join.score))
+  offers = final_offers(layout, graph.joins, least_tier: 0, minimum: minimum)
+  expect matching.from_offers(offers).pairs() == greedy.pairs(graph.joins, minimum)
 }
 
 // A test runs parallel loops in order, and rounds are only one of the possible timings. So this one

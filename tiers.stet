@@ -7,7 +7,7 @@
 must only panic explicitly
 
 import masks
-import ./ranking { Join, Sherd, SherdCount, are_sensible, bid, other_of, score_of }
+import ./ranking { Join, Score, Sherd, SherdCount, are_sensible, bid, nobody, other_of, score_of }
 import ./sherd_set { SherdSet }
 
 // A tier with fewer joins than this wouldn't repay its fixed costs.
@@ -28,37 +28,49 @@ pub type Level = u64
 
 pub inline fn level_of(join: Join) -> Level { bid(join.score, min(join.a, join.b)) }
 
+// A join reaches a minimum score just when its level is at least this.
+pub inline fn lowest_level(minimum: Score) -> Level { bid(minimum, nobody) }
+
 // The joins whose levels are in this range, which includes both ends.
 pub data Tier { lowest: Level, highest: Level } where lowest <= highest
 
-pub const all_joins = Tier { lowest: 0, highest: u64.max_value() }
+pub fn all_from(lowest: Level) -> Tier { Tier { lowest, highest: u64.max_value() } }
 
 // Chooses the tiers by a sample of the joins. A misleading sample can cost time, but never changes
-// the answer, since the tiers always cover every level once, in order.
+// the answer, since the tiers always cover every level once, in order, down to the floor.
 pub type Planner {
   sherd_count: SherdCount,
   join_count: Size,
   least_tier: Size,
+  pub readonly floor: Level,        // no lower level is ever let in
   pub readonly sample: List<Join>,  // best first, and only those that may still be let in
   step: Size where it > 0,          // how many joins each one in the sample stands for
   left: Tier? = none,               // what comes after the tiers that have been returned
 }
-  claim if @left is some(left) { left.lowest == 0 }
+  claim if @left is some(left) { left.lowest == @floor }
+  claim every join in @sample { level_of(join) >= @floor }
 
 // The levels below this one haven't been let in yet.
 pub spec fn Planner.levels_left(self) -> Int {
-  if @left is some(left) { left.highest + 1 } else { 0 }
+  if @left is some(left) { left.highest + 1 } else { @floor }
 }
 
-pub fn Planner.new(sherd_count: SherdCount, joins: [Join], least_tier: Size) -> Planner {
+pub fn Planner.new(
+  sherd_count: SherdCount,
+  joins: [Join],
+  least_tier: Size,
+  minimum: Score = 0,
+) -> Planner {
   claim every join in result.sample { joins.has(join) }
-  claim result.levels_left() == 0
+  claim result.floor == lowest_level(minimum) and result.levels_left() == result.floor
 
+  floor = lowest_level(minimum)
   step = max(1, joins.size / min(64 + joins.size / 1024, largest_sample))
   size = if joins.size <= least_tier { 0 } else { joins.size / step }
   var sample = List.filled_by(size, i => joins[i * step + scatter(i, step)])
+  sample.retain(join => level_of(join) >= floor)
   sample.sort_with((x, y) => level_of(x) > level_of(y))
-  Planner { sherd_count, join_count: joins.size, least_tier, sample, step }
+  Planner { sherd_count, join_count: joins.size, least_tier, floor, sample, step }
 }
 
 // Lists of joins often repeat a pattern, which even steps could keep time with.
@@ -70,11 +82,11 @@ inline fn scatter(i: Size, step: Size) -> Int {
 
 // Returns the first tier. The joins needn't have been checked yet.
 pub fn Planner.first(edit self) -> Tier {
-  proved require @levels_left() == 0
+  proved require @levels_left() == @floor
   claim result.highest == u64.max_value() and result.lowest == @levels_left()
   claim @sample == old @sample
 
-  @split_off(all_joins, paired_count: 0)
+  @split_off(all_from(@floor), paired_count: 0)
 }
 
 // Returns the next tier, or none after the last.
@@ -84,7 +96,7 @@ pub fn Planner.next(edit self, paired: SherdSet) -> Tier? {
   claim if result is some(tier) {
     tier.highest + 1 == (old self).levels_left() and tier.lowest == @levels_left()
   } else {
-    (old self).levels_left() == 0
+    (old self).levels_left() == @floor
   }
 
   left = try @left.take()
@@ -99,7 +111,7 @@ pub fn Planner.next(edit self, paired: SherdSet) -> Tier? {
 
 // Returns the top of what's `left`, at `scale` times the usual size, and keeps the rest for later.
 fn Planner.split_off(edit self, left: Tier, paired_count: Size, scale: Scale = 1) -> Tier {
-  proved require @left is none, left.lowest == 0
+  proved require @left is none, left.lowest == @floor
   proved require every join in @sample { level_of(join) <= left.highest }
   claim result.highest == left.highest and result.lowest == @levels_left()
   claim @sample == old @sample
@@ -111,7 +123,7 @@ fn Planner.split_off(edit self, left: Tier, paired_count: Size, scale: Scale = 1
   if 2 * @sample.size <= 3 * sampled { return left }
 
   lowest = level_of(@sample[sampled - 1])
-  if lowest > 0 { @left = Tier { lowest: 0, highest: lowest - 1 } }
+  if lowest > @floor { @left = Tier { lowest: @floor, highest: lowest - 1 } }
   Tier { lowest, highest: left.highest }
 }
 

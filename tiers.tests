@@ -1,6 +1,5 @@
 import random
 import ./graphs { random_graph }
-import ./ranking { nobody }
 
 fn pair_some(edit rng: random.Rng, sherd_count: Int, edit paired: SherdSet) {
   for _ in 0..sherd_count / 4 { paired.add(u32(rng.below(sherd_count))) }
@@ -36,6 +35,12 @@ test "equal scores are split into tiers too, but never too many" {
   }
 
   expect 10 < count <= most_tiers
+}
+
+test "no tier is spent on joins below the minimum" {
+  var planner = Planner.new(101, equal_scores(), least_tier: 0, minimum: 8)
+  expect planner.first() == Tier { lowest: 8 << 32, highest: u64.max_value() }
+  expect planner.next(SherdSet.new(101)) is none
 }
 
 test "a tier that closes no later join is followed by a larger one" {

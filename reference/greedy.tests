@@ -12,3 +12,7 @@ test "ties go to the lower sherd, and then to its lower partner" {
 test "pairs are listed by their lower sherd" {
   expect pairs([join(1, 2, 9), join(3, 0, 0)]) == [join(0, 3, 0), join(1, 2, 9)]
 }
+
+test "a join below the minimum is skipped, and one that equals it isn't" {
+  expect pairs([join(0, 1, 4), join(2, 3, 5)], minimum: 5) == [join(2, 3, 5)]
+}
