@@ -9,9 +9,11 @@ import ./assembly_rule { all_alone, are_together, kept_from, set_aside_from, wit
 import ./choice_rule { chosen_from, is_free, is_offered }
 import ./choosing
 import ./edges { Edges }
-import ./ends { EdgeJoin, End, Limit, are_apart, are_sensible, is_below, is_known, upright }
+import ./ends {
+  EdgeJoin, End, Limit, are_apart, are_sensible, is_below, is_known, reaching, upright,
+}
 import ./forest { Forest, Sifted }
-import ./ranking { Sherd }
+import ./ranking { Score, Sherd }
 import ./refusals { Refusal }
 import ./vessels { Vessels }
 
@@ -53,8 +55,13 @@ pub spec fn are_in_order(joins: [EdgeJoin]) -> Bool {
   }
 }
 
-pub fn build(edge_counts: [u8], candidates: [EdgeJoin], glued: [EdgeJoin], limit: Limit) -> Assembly
-    fails Refusal {
+pub fn build(
+  edge_counts: [u8],
+  candidates: [EdgeJoin],
+  glued: [EdgeJoin],
+  limit: Limit,
+  minimum: Score,
+) -> Assembly fails Refusal {
   claim succeeds == refusals.are_acceptable(edge_counts, candidates, glued)
   claim if fails Refusal(refusal) { refusals.is_due(refusal, edge_counts, candidates, glued) }
   claim if fails Refusal.bad_glued(at, _) { 0 <= at < glued.size }
@@ -62,7 +69,7 @@ pub fn build(edge_counts: [u8], candidates: [EdgeJoin], glued: [EdgeJoin], limit
   claim if succeeds { result.sherd_count() == edge_counts.size }
   claim if succeeds { result.edge_counts() == edge_counts }
   claim if succeeds {
-    result.is_made_of(chosen_from(candidates, glued), glued, limit)
+    result.is_made_of(chosen_from(reaching(candidates, minimum), glued), glued, limit)
   }
 
   claim if succeeds { result.does_no_harm(glued, limit) }
@@ -70,10 +77,10 @@ pub fn build(edge_counts: [u8], candidates: [EdgeJoin], glued: [EdgeJoin], limit
   edges = Edges.of(edge_counts) else fail :too_large
   glued_edges = refusals.glued_edges(edges, glued)
   refusals.check_candidates(edges, candidates)
-  chosen = choosing.choose(edges, candidates, glued_edges, proof_only(glued))
+  chosen = choosing.choose(edges, candidates, glued_edges, proof_only(glued), minimum)
 
   // A caller's shorter search needs this step.
-  proof a_choice_can_be_used(edges.counts, chosen, candidates, glued)
+  proof a_choice_can_be_used(edges.counts, chosen, reaching(candidates, minimum), glued)
   put_together(edges, chosen, glued, limit)
 }
 

@@ -1,6 +1,6 @@
 import random
 import ./finds { end, joins, random_find }
-import ./graphs { random_graph }
+import ./graphs { random_graph, random_minimum }
 import ./reference/compare_assembly
 import ./reference/plain_assembly
 import ./sherds { assemble }
@@ -152,4 +152,62 @@ test "with one edge each, any sherds are assembled into their pairs" (seed: Int)
   graph = random_graph(edit rng, 60)
   found = assemble(List<u8>.filled(graph.sherd_count, 1), by_first_edges(graph.joins), [], limit: 2)
   expect found.kept == by_first_edges(sherds.pair_up(graph.sherd_count, graph.joins).pairs())
+}
+
+test "a skipped candidate isn't set aside" {
+  candidates = joins("0.0-1.0 (90), 2.0-3.0 (80), 1.1-2.1 (70), 1.1-4.0 (60), 4.0-2.2 (50)")
+  (minimum, set_aside) = each((70, "1.1-2.1 (70)"), (71, ""))
+  found = assemble([1, 2, 3, 1, 1], candidates, [], limit: 3, minimum: u32(minimum))
+  expect found.kept == joins("0.0-1.0 (90), 2.0-3.0 (80)") and found.set_aside == joins(set_aside)
+  expect found.all_vessels() == [[0, 1], [2, 3], [4]]
+}
+
+test "a weak join doesn't close a ring" {
+  candidates = joins("0.0-1.0 (90), 1.1-2.0 (80), 2.1-0.1 (70)")
+  found = assemble([2, 2, 2], candidates, [], limit: 3, minimum: 75)
+  expect found.kept == joins("0.0-1.0 (90), 1.1-2.0 (80)") and found.set_aside.is_empty()
+  expect found.all_vessels() == [[0, 1, 2]] and found.attached_to(end("2.1")) is none
+}
+
+test "glue needs no score" {
+  candidates = joins("1.1-2.0 (49), 2.1-3.0 (50)")
+  found = assemble([1, 2, 2, 1, 1], candidates, joins("1.0-0.0 (3)"), limit: 5, minimum: 50)
+  expect found.kept == joins("0.0-1.0 (3), 2.1-3.0 (50)") and found.set_aside.is_empty()
+  expect found.all_vessels() == [[0, 1], [2, 3], [4]]
+}
+
+test "a bad candidate below the minimum is still refused, by its position in the whole list" {
+  candidates = joins("0.0-1.0 (1), 0.1-2.0 (5), 0.0-3.0 (50)")
+  expect assemble(
+    [2, 2, 0],
+    candidates,
+    [],
+    limit: 2,
+    minimum: each(2, 50, 0xffff_ffff),
+  ) fails :bad_candidate(1, :unknown_edge)
+}
+
+test "a minimum gives the assembly of the rest of the candidates" (seed: Int) {
+  var rng = random.new(seed)
+  (find, limit) = (random_find(edit rng, 40), random_limit(edit rng))
+  minimum = random_minimum(edit rng, find.candidates.map(join => join.score))
+  found = assemble(find.edge_counts, find.candidates, find.glued, limit, minimum)
+  expected =
+    plain_assembly.assemble(find.edge_counts.size, find.candidates, find.glued, limit, minimum)
+  expect compare_assembly.check(found, find.edge_counts, expected) succeeds
+
+  rest = find.candidates.filter(join => join.score >= minimum)
+  expect found == assemble(find.edge_counts, rest, find.glued, limit)
+}
+
+test "a minimum takes away just the weak joins that aren't glued" (seed: Int) {
+  var rng = random.new(seed)
+  (find, limit) = (random_find(edit rng, 40), random_limit(edit rng))
+  minimum = random_minimum(edit rng, find.candidates.map(join => join.score))
+  found = assemble(find.edge_counts, find.candidates, find.glued, limit, minimum)
+  whole = assemble(find.edge_counts, find.candidates, find.glued, limit)
+
+  glued = find.glued.map(join => join.lower_end_first())
+  expect found.kept == whole.kept.filter(join => join.score >= minimum or glued.has(join))
+  expect found.set_aside == whole.set_aside.filter(join => join.score >= minimum)
 }

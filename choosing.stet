@@ -9,32 +9,34 @@ import ./choice_rule {
   chosen_from, is_best_first, is_choice, is_free, is_offered, is_taken_or_beaten,
 }
 import ./edges { Edge, Edges }
-import ./ends { EdgeJoin, are_apart, are_sensible, is_known, share_an_edge, upright }
+import ./ends { EdgeJoin, are_apart, are_sensible, is_known, reaching, share_an_edge, upright }
 import ./greedy_rule { is_greedy }
 import ./matching
-import ./ranking { Join }
+import ./ranking { Join, Score }
 import ./refusals { marks }
 import ./sherd_set { SherdSet }
 
-// Returns the candidates that the greedy method takes once the `used` edges are out of use. They
-// come best first, each with its lower end as `a`.
+// Returns the candidates that the greedy method takes from those that reach the minimum, once the
+// `used` edges are out of use. They come best first, each with its lower end as `a`.
 pub fn choose(
   edges: Edges,
   candidates: [EdgeJoin],
   used: SherdSet,
   glued: ProofOnly<List<EdgeJoin>>,
+  minimum: Score = 0,
 ) -> List<EdgeJoin> {
   proved require are_sensible(edges.counts, candidates), marks(used, edges, glued)
-  claim result == chosen_from(candidates, glued)
-  claim is_choice(result, candidates, glued) and is_best_first(result)
+  spec strong = reaching(candidates, minimum)
+  claim result == chosen_from(strong, glued)
+  claim is_choice(result, strong, glued) and is_best_first(result)
 
-  open = open_joins(edges, candidates, used, glued)
+  open = open_joins(edges, candidates, used, glued, minimum)
   spec offered = open
   pairs = pair_edges(edges, open)
   var chosen = by_end(edges, pairs)
-  proof the_pairs_make_a_choice(edges, candidates, glued, offered, pairs, chosen)
+  proof the_pairs_make_a_choice(edges, strong, glued, offered, pairs, chosen)
   sort_best_first(edit chosen)
-  proof choice_rule.there_is_only_one_choice(chosen, candidates, glued)
+  proof choice_rule.there_is_only_one_choice(chosen, strong, glued)
   chosen
 }
 
@@ -62,14 +64,15 @@ fn open_joins(
   candidates: [EdgeJoin],
   used: SherdSet,
   glued: ProofOnly<List<EdgeJoin>>,
+  minimum: Score,
 ) -> List<Join> {
   proved require are_sensible(edges.counts, candidates), marks(used, edges, glued)
-  claim are_the_open(edges, candidates, glued, result)
+  claim are_the_open(edges, reaching(candidates, minimum), glued, result)
   claim ranking.are_sensible(edges.total, result)
 
   parallel.filter(
     by_number(edges, candidates),
-    join => not is_in(used, join.a) and not is_in(used, join.b),
+    join => join.score >= minimum and not is_in(used, join.a) and not is_in(used, join.b),
   )
 }
 

@@ -40,6 +40,11 @@ pub spec fn are_sensible(edge_counts: [u8], joins: [EdgeJoin]) -> Bool {
   every join in joins { is_sensible(edge_counts, join) }
 }
 
+// The joins that score at least the minimum.
+pub spec fn reaching(joins: [EdgeJoin], minimum: Score) -> [EdgeJoin] {
+  joins.filter(join => join.score >= minimum)
+}
+
 pub spec fn is_used(end: End, joins: [EdgeJoin]) -> Bool {
   any join in joins { join.a == end or join.b == end }
 }

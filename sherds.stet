@@ -126,11 +126,15 @@ pub type Flaw = refusals.Flaw
 // higher score, lower end and higher end, and each is chosen if its edges are both still free. In
 // that order, a chosen one is kept unless it would merge two vessels into one that exceeds the
 // limit. In that case it's set aside, and its edges stay out of use.
+//
+// Candidates that score less than the minimum are skipped, but a bad one is refused whatever it
+// scores. Glued joins need no score.
 pub fn assemble(
   edge_counts: [u8],
   candidates: [EdgeJoin],
   glued: [EdgeJoin],
   limit: Limit,
+  minimum: Score = 0,
 ) -> Assembly fails Refusal {
   claim succeeds == refusals.are_acceptable(edge_counts, candidates, glued)
   claim if fails Refusal(refusal) { refusals.is_due(refusal, edge_counts, candidates, glued) }
@@ -142,12 +146,12 @@ pub fn assemble(
 
   claim if succeeds { result.edge_counts() == edge_counts }
   claim if succeeds {
-    result.is_made_of(chosen_from(candidates, glued), glued, limit)
+    result.is_made_of(chosen_from(ends.reaching(candidates, minimum), glued), glued, limit)
   }
 
   claim if succeeds { result.does_no_harm(glued, limit) }
   claim never panics
   claim terminates
 
-  assembly.build(edge_counts, candidates, glued, limit)
+  assembly.build(edge_counts, candidates, glued, limit, minimum)
 }

@@ -1,7 +1,7 @@
 // The plain method of assembling vessels, written from the owner's words. It's what the tests
 // compare `assemble` with, so it must share no logic with that.
 import ../ends { EdgeJoin, End, Limit }
-import ../ranking { Sherd }
+import ../ranking { Score, Sherd }
 
 pub data Answer { kept: List<EdgeJoin>, set_aside: List<EdgeJoin>, vessels: List<List<Sherd>> }
 
@@ -11,6 +11,7 @@ pub fn assemble(
   candidates: [EdgeJoin],
   glued: [EdgeJoin],
   limit: Limit,
+  minimum: Score = 0,
 ) -> Answer {
   var table_top = TableTop {
     piles: List.filled_by(sherd_count, sherd => [u32(sherd)].list()),
@@ -19,7 +20,7 @@ pub fn assemble(
 
   var kept = glued.map(lower_end_first), set_aside = List<EdgeJoin>()
   for join in glued { table_top.put_together(join) }
-  for join in chosen(candidates, glued) {
+  for join in chosen(candidates, glued, minimum) {
     (x, y) = (table_top.pile_of[join.a.sherd], table_top.pile_of[join.b.sherd])
     if x == y or table_top.piles[x].size + table_top.piles[y].size <= limit {
       table_top.put_together(join)
@@ -35,15 +36,16 @@ pub fn assemble(
   Answer { kept, set_aside, vessels }
 }
 
-// Goes down the ranking, and takes each candidate whose two edges are both free.
-pub fn chosen(candidates: [EdgeJoin], glued: [EdgeJoin]) -> List<EdgeJoin> {
+// Goes down the ranking, and takes each candidate that reaches the minimum and whose two edges are
+// both free.
+pub fn chosen(candidates: [EdgeJoin], glued: [EdgeJoin], minimum: Score = 0) -> List<EdgeJoin> {
   var ranked = candidates.map(lower_end_first)
   ranked.sort_by(join => (-Int(join.score), order(join.a), order(join.b)))
 
   var used = Set<End>(), taken = List<EdgeJoin>()
   for join in glued { used.extend([join.a, join.b]) }
   for join in ranked {
-    if used.has(join.a) or used.has(join.b) { continue }
+    if join.score < minimum or used.has(join.a) or used.has(join.b) { continue }
     used.extend([join.a, join.b])
     taken.push(join)
   }

@@ -16,3 +16,9 @@ test "a join within a vessel is kept, and one that would outgrow the limit is se
   expect answer.set_aside == joins("0.0-1.2 (2)")
   expect answer.vessels == [[0], [1, 3], [2]]
 }
+
+test "a candidate below the minimum is skipped, and a glued join isn't" {
+  candidates = joins("0.1-2.0 (5), 1.1-3.0 (4)")
+  answer = assemble(4, candidates, joins("0.0-1.0 (0)"), limit: 2, minimum: 5)
+  expect answer.kept == joins("0.0-1.0 (0)") and answer.set_aside == joins("0.1-2.0 (5)")
+}
