@@ -1,17 +1,27 @@
 // Digs up some sherds, pairs or assembles them, and says how well that went.
 import cli
-import sherds { Limit, SherdCount }
+import sherds { Limit, Score, SherdCount }
 import ../dig { Dig, perfect_score }
+
+type Percent = Int where 0 <= it <= 100
 
 // Pairs the sherds of a simulated dig, or assembles them into vessels.
 data Options {
   count: SherdCount = 10_000_000,  // how many sherds to dig up
   seed: Int = 1,                   // picks the dig
   limit: Limit? = none,            // assemble vessels of up to this many sherds, instead of pairing
+  minimum: Percent = 0,            // skip the candidates that agree less than this
 }
 
 Options is cli.Cli {
-  count as "--sherds N", seed as "--seed N", limit as "--limit N"
+  count as "--sherds N", seed as "--seed N", limit as "--limit N", minimum as "--minimum PERCENT"
+}
+
+// A perfect score is a multiple of 100, so nothing is rounded.
+fn Options.minimum_score(self) -> Score {
+  claim result * 100 == @minimum * perfect_score
+
+  u32(@minimum * perfect_score / 100)
 }
 
 fn main() -> u8 {
@@ -24,7 +34,7 @@ fn pair_up(options: Options) {
   start = Clock.monotonic()
   dig = Dig.new(options.count, options.seed)
   dug = Clock.monotonic()
-  matching = sherds.pair_up(options.count, dig.joins)
+  matching = sherds.pair_up(options.count, dig.joins, options.minimum_score())
   Log.line("digging took {(dug - start).ms()} ms, and matching {(Clock.monotonic() - dug).ms()} ms")
 
   pairs = matching.pairs()
@@ -45,7 +55,7 @@ fn assemble(options: Options, limit: Limit) {
   dig = Dig.new(options.count, options.seed)
   (edge_counts, candidates) = (dig.edge_counts(), dig.edge_joins())
   dug = Clock.monotonic()
-  assembly = sherds.assemble(edge_counts, candidates, [], limit)
+  assembly = sherds.assemble(edge_counts, candidates, [], limit, options.minimum_score())
   took = Clock.monotonic() - dug
   Log.line("digging took {(dug - start).ms()} ms, and assembling {took.ms()} ms")
 

@@ -44,3 +44,45 @@ test "given a limit, it assembles the dig instead" {
 test "a limit below 1 is refused" {
   expect run_main(["--sherds", "100", "--limit", each("0", "-1")]) == (2, "")
 }
+
+test "given a minimum, it pairs just the candidates that reach it, and still counts them all" {
+  expected = """
+    sherds                  48,000
+    candidate joins        192,000
+    pairs                   17,881
+      real neighbours       16,840
+    left single             12,238
+
+    """
+  (code, printed) = run_main(["--sherds", "48000", "--seed", "1", "--minimum", "95"])
+  expect code == 0 and printed.starts_with(expected) and printed.lines().size == 8
+}
+
+test "a minimum applies to assembling too" {
+  expected = """
+    sherds                  48,000
+    candidate joins        192,000
+    vessels                  7,046
+    kept joins              55,466
+      real ones             54,071
+    joins set aside          1,785
+
+    """
+  expect run_main(["--sherds", "48000", "--seed", "1", "--minimum", "95", "--limit", "48"])
+    == (0, expected)
+}
+
+test "a minimum of 0 changes nothing, and one of 100 leaves only perfect joins" {
+  expect run_main(["--sherds", "100", "--minimum", "0"]) == run_main(["--sherds", "100"])
+
+  perfect = sherds.pair_up(1000, Dig.new(1000, 1).joins.filter(join => join.score == perfect_score))
+  (code, printed) = run_main(["--sherds", "1000", "--minimum", "100"])
+  expect code == 0 and perfect.pairs().size > 0
+  expect printed.lines()[2].words().last() == "{perfect.pairs().size}"
+}
+
+test "a minimum that isn't a whole percentage is refused" {
+  minimum = each("101", "-1", "95.5", "95%", "high", "")
+  expect run_main(["--sherds", "100", "--minimum", minimum]) == (2, "")
+  expect run_main(["--sherds", "100", "--limit", "48", "--minimum", minimum]) == (2, "")
+}
