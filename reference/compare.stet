@@ -1,5 +1,5 @@
 // What the scripts in test/ use to time the matcher and check its answer.
-import ../sherds { Join, Matching, SherdCount }
+import ../sherds { Join, Matching, Score, SherdCount }
 import ./greedy
 
 // This catches work that has blown up, and leaves room for a slow and busy machine.
@@ -8,15 +8,15 @@ pub const usual_time_limit = 20s
 
 type Mismatch = wrong_pairs | wrong_partners | too_slow
 
-pub type Expected { sherd_count: SherdCount, joins: [Join], pairs: List<Join> }
+pub type Expected { sherd_count: SherdCount, joins: [Join], minimum: Score, pairs: List<Join> }
 
-pub fn Expected.new(sherd_count: SherdCount, joins: [Join]) -> Expected {
-  Expected { sherd_count, joins, pairs: greedy.pairs(joins) }
+pub fn Expected.new(sherd_count: SherdCount, joins: [Join], minimum: Score = 0) -> Expected {
+  Expected { sherd_count, joins, minimum, pairs: greedy.pairs(joins, minimum) }
 }
 
 pub fn Expected.check(self, title: Str, time_limit: Duration = usual_time_limit) {
   start = Clock.monotonic()
-  matching = sherds.pair_up(@sherd_count, @joins)
+  matching = sherds.pair_up(@sherd_count, @joins, @minimum)
   took = Clock.monotonic() - start
   Console.print("{title}: {@pairs.size.with_commas()} pairs in {took.ms()} ms")
   if matching.pairs() != @pairs { fail Mismatch.wrong_pairs }

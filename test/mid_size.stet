@@ -18,5 +18,8 @@ fn main() {
     })
 
     compare.Expected.new(sherd_count, joins).check("graph {round}")
+    if joins.first() is some(first) {
+      compare.Expected.new(sherd_count, joins, minimum: first.score).check("  with a minimum")
+    }
   }
 }

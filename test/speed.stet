@@ -5,7 +5,7 @@ import parallel
 import random
 import ../bench/loads { Load }
 import ../bench/shapes { Shape }
-import ../dig { Dig }
+import ../dig { Dig, perfect_score }
 import ../sherds { Join }
 
 const sherd_count = 10_000_000
@@ -50,6 +50,15 @@ fn main() {
   (edge_counts, candidates) = (dig.edge_counts(), dig.edge_joins())
   check("vessels", assembly_limit, edit sort_time, () => {
     _ = sherds.assemble(edge_counts, candidates, [], limit: 48)
+  })
+
+  minimum = perfect_score / 100 * 95
+  check("pairs with a minimum", load_limit(:fine), edit sort_time, () => {
+    _ = sherds.pair_up(sherd_count, dig.joins, minimum).pairs()
+  })
+
+  check("vessels with a minimum", assembly_limit, edit sort_time, () => {
+    _ = sherds.assemble(edge_counts, candidates, [], limit: 48, minimum: minimum)
   })
 }
 

@@ -4,7 +4,7 @@ import random
 import ../dig { Dig }
 import ../reference/compare_assembly
 import ../reference/plain_assembly
-import ../sherds { Assembly, EdgeJoin, End, Limit, Refusal }
+import ../sherds { Assembly, EdgeJoin, End, Limit, Refusal, Score }
 
 const sherd_count = 10_000_000
 
@@ -13,19 +13,29 @@ const time_limit = 60s
 
 type Verdict = too_slow | wrong_refusal
 
-data Collection { edge_counts: List<u8>, candidates: List<EdgeJoin>, glued: List<EdgeJoin> }
+data Collection {
+  edge_counts: List<u8>,
+  candidates: List<EdgeJoin>,
+  glued: List<EdgeJoin>,
+  minimum: Score = 0,
+}
 
 fn main() {
   check_refusals()
   check("a falling chain", falling_chain(), limit: sherd_count - 5, threads: [cores.count()])
   check("a dig", partly_glued_dig(sherd_count), limit: 48, threads: [cores.count()])
 
+  strong = Collection { ..tied_dig(), minimum: 10 }
+  check("a dig with ties and a minimum", strong, limit: 48, threads: [cores.count()])
+
   // The limit on threads can only be lowered, so this comes last, and the counts go down.
   check("a dig with ties", tied_dig(), limit: 20, threads: [cores.count(), 3, 2, 1])
 }
 
 fn check(title: Str, given: Collection, limit: Limit, threads: [Int]) {
-  expected = plain_assembly.assemble(given.edge_counts.size, given.candidates, given.glued, limit)
+  expected = plain_assembly.assemble(
+    given.edge_counts.size, given.candidates, given.glued, limit, given.minimum,
+  )
   for count in threads {
     cores.at_most(count)
     start = Clock.monotonic()
@@ -38,7 +48,7 @@ fn check(title: Str, given: Collection, limit: Limit, threads: [Int]) {
 }
 
 fn Collection.assemble(self, limit: Limit) -> Assembly {
-  sherds.assemble(@edge_counts, @candidates, @glued, limit)
+  sherds.assemble(@edge_counts, @candidates, @glued, limit, @minimum)
 }
 
 // A conservator has confirmed some of the real joins.
