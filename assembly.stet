@@ -73,6 +73,7 @@ pub fn build(
   }
 
   claim if succeeds { result.does_no_harm(glued, limit) }
+  claim if succeeds { result.has_no_weak_candidate(glued, minimum) }
 
   edges = Edges.of(edge_counts) else fail :too_large
   glued_edges = refusals.glued_edges(edges, glued)
@@ -81,7 +82,9 @@ pub fn build(
 
   // A caller's shorter search needs this step.
   proof a_choice_can_be_used(edges.counts, chosen, reaching(candidates, minimum), glued)
-  put_together(edges, chosen, glued, limit)
+  assembly = put_together(edges, chosen, glued, limit)
+  proof only_the_chosen_are_used(assembly, chosen, glued, limit, minimum)
+  assembly
 }
 
 fn put_together(
@@ -170,6 +173,12 @@ pub spec fn Assembly.does_no_harm(self, glued: [EdgeJoin], limit: Int) -> Bool {
         every y in @sherds_of(vessel) { are_together(by_glue_alone, x, y) }
       }
     }
+}
+
+// Whether every join that's kept or set aside reaches the minimum, apart from the glued ones.
+pub spec fn Assembly.has_no_weak_candidate(self, glued: [EdgeJoin], minimum: Score) -> Bool {
+  (every join in @kept { join.score >= minimum or is_offered(join, glued) })
+    and every join in @set_aside { join.score >= minimum }
 }
 
 pub spec fn Assembly.edge_counts(self) -> [u8] { @edges.counts }

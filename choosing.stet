@@ -70,10 +70,15 @@ fn open_joins(
   claim are_the_open(edges, reaching(candidates, minimum), glued, result)
   claim ranking.are_sensible(edges.total, result)
 
-  parallel.filter(
-    by_number(edges, candidates),
+  numbered = by_number(edges, candidates)
+  open = parallel.filter(
+    numbered,
     join => join.score >= minimum and not is_in(used, join.a) and not is_in(used, join.b),
   )
+
+  // A caller's shorter search needs this step.
+  proof the_open_are_left(edges, candidates, glued, used, minimum, numbered, open)
+  open
 }
 
 // `parallel.filter` is proved for any list, so its test has to take any number.

@@ -150,6 +150,7 @@ pub fn assemble(
   }
 
   claim if succeeds { result.does_no_harm(glued, limit) }
+  claim if succeeds { result.has_no_weak_candidate(glued, minimum) }
   claim never panics
   claim terminates
 

@@ -61,3 +61,21 @@ proof fn a_vessel_has_its_size(assembly: Assembly, lowest: [Int], sherd: Int) {
   claim assembly.sherds_of(assembly.vessel_of(sherd)).size
     == assembly_rule.vessel_size(lowest, sherd)
 }
+
+proof fn only_the_chosen_are_used(
+  assembly: Assembly,
+  chosen: [EdgeJoin],
+  glued: [EdgeJoin],
+  limit: Int,
+  minimum: Score,
+) {
+  require are_apart(chosen),
+    choice_rule.is_best_first(chosen),
+    assembly.is_made_of(chosen, glued, limit)
+  require every join in chosen { join.score >= minimum }
+
+  claim assembly.has_no_weak_candidate(glued, minimum)
+
+  spec start = with_joins(all_alone(assembly.sherd_count()), glued)
+  assembly_rule.each_join_goes_one_way(start, chosen, limit)
+}
