@@ -2,7 +2,8 @@
 //
 // A grouping is a list that has, for each sherd, the lowest one in its vessel.
 import ./choice_rule { is_free }
-import ./ends { EdgeJoin, are_apart }
+import ./ends { EdgeJoin, are_apart, reaching }
+import ./ranking { Score }
 
 pub spec fn is_grouping(lowest: [Int]) -> Bool {
   every sherd in 0..lowest.size {
@@ -167,5 +168,26 @@ proof fn a_join_that_fits_keeps_the_limit(start: [Int], before: [Int], join: Edg
     prove with_join(before, join) == before
   } else {
     a_merge_adds_the_sizes(before, before[join.a.sherd], before[join.b.sherd])
+  }
+}
+
+// Weak joins come last, when the others have already been kept or set aside.
+pub proof fn only_weak_joins_go(start: [Int], chosen: [EdgeJoin], limit: Int, minimum: Score) {
+  require choice_rule.is_best_first(chosen)
+
+  spec strong = reaching(chosen, minimum)
+  spec kept = kept_from(start, chosen, limit)
+  spec set_aside = set_aside_from(start, chosen, limit)
+  claim kept_from(start, strong, limit) == reaching(kept, minimum)
+  claim set_aside_from(start, strong, limit) == reaching(set_aside, minimum)
+
+  if chosen.last() is some(last) {
+    only_weak_joins_go(start, chosen[..chosen.size - 1], limit, minimum)
+    if last.score >= minimum {
+      prove strong == chosen
+      prove reaching(chosen[..chosen.size - 1], minimum) == chosen[..chosen.size - 1]
+    } else {
+      prove strong == reaching(chosen[..chosen.size - 1], minimum)
+    }
   }
 }

@@ -1,5 +1,6 @@
 // Which candidates are chosen, in the owner's words, and how to recognize them.
-import ./ends { EdgeJoin, are_apart, is_below, is_used, share_an_edge, upright }
+import ./ends { EdgeJoin, are_apart, is_below, is_used, reaching, share_an_edge, upright }
+import ./ranking { Score }
 
 // The ranking of upright joins: by score, then by the lower end, and then by the higher one.
 pub spec fn outranks(x: EdgeJoin, y: EdgeJoin) -> Bool {
@@ -149,4 +150,32 @@ pub proof fn only_what_is_offered_matters(x: [EdgeJoin], y: [EdgeJoin], glued: [
   claim chosen_from(x, glued) == chosen_from(y, glued)
 
   the_ranking_gives_one_order(ranked(x), ranked(y))
+}
+
+// Weak candidates are ranked after all the others, so they never stand in their way.
+pub proof fn only_weak_choices_go(candidates: [EdgeJoin], glued: [EdgeJoin], minimum: Score) {
+  spec chosen = chosen_from(candidates, glued)
+  claim chosen_from(reaching(candidates, minimum), glued) == reaching(chosen, minimum)
+  claim is_best_first(chosen)
+
+  the_ranking_gives_one_order(
+    ranked(reaching(candidates, minimum)),
+    reaching(ranked(candidates), minimum),
+  )
+  the_strong_are_taken_first(ranked(candidates), glued, minimum)
+}
+
+proof fn the_strong_are_taken_first(joins: [EdgeJoin], glued: [EdgeJoin], minimum: Score) {
+  require is_best_first(joins)
+
+  claim taken_from(reaching(joins, minimum), glued) == reaching(taken_from(joins, glued), minimum)
+
+  if joins.last() is some(last) {
+    if last.score >= minimum {
+      prove reaching(joins, minimum) == joins
+      prove reaching(taken_from(joins, glued), minimum) == taken_from(joins, glued)
+    } else {
+      the_strong_are_taken_first(joins[..joins.size - 1], glued, minimum)
+    }
+  }
 }

@@ -1,5 +1,5 @@
 // What it means for pairs to be the greedy method's, and why.
-import ./ranking { Join, lists, outranks, turned_around }
+import ./ranking { Join, Score, lists, outranks, reaching, turned_around }
 
 // Every pair is one of the joins, no two pairs share a sherd, and every other join lost one of its
 // sherds to a better pair.
@@ -67,4 +67,29 @@ proof fn only_a_pair_is_still_free(pairs: [Join], ranked: [Join], at: Int, taken
   claim if lists(pairs, ranked[at]) and not lists(taken, ranked[at]) {
     every pair in taken { not share_a_sherd(pair, ranked[at]) }
   }
+}
+
+// No weak pair ever beat a join that reaches the minimum, so the other pairs are greedy without
+// them.
+pub proof fn only_weak_pairs_go(joins: [Join], minimum: Score, all: [Join], strong: [Join]) {
+  require is_greedy(all, joins), is_greedy(strong, reaching(joins, minimum))
+
+  claim every join: Join {
+    lists(strong, join) == (lists(all, join) and join.score >= minimum)
+  }
+
+  prove is_greedy(reaching(all, minimum), reaching(joins, minimum))
+
+  there_is_only_one_pairing(reaching(all, minimum), strong, reaching(joins, minimum))
+}
+
+proof fn there_is_only_one_pairing(x: [Join], y: [Join], joins: [Join]) {
+  require is_greedy(x, joins), is_greedy(y, joins)
+
+  claim every join: Join { lists(x, join) == lists(y, join) }
+
+  spec ranked =
+    joins.sorted_by(join => (-Int(join.score), min(join.a, join.b), max(join.a, join.b)))
+  only_the_greedy_pairs_are_greedy(x, joins, ranked)
+  only_the_greedy_pairs_are_greedy(y, joins, ranked)
 }
