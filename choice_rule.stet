@@ -173,7 +173,6 @@ proof fn the_strong_are_taken_first(joins: [EdgeJoin], glued: [EdgeJoin], minimu
   if joins.last() is some(last) {
     if last.score >= minimum {
       prove reaching(joins, minimum) == joins
-      prove reaching(taken_from(joins, glued), minimum) == taken_from(joins, glued)
     } else {
       the_strong_are_taken_first(joins[..joins.size - 1], glued, minimum)
     }

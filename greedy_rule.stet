@@ -78,8 +78,6 @@ pub proof fn only_weak_pairs_go(joins: [Join], minimum: Score, all: [Join], stro
     lists(strong, join) == (lists(all, join) and join.score >= minimum)
   }
 
-  prove is_greedy(reaching(all, minimum), reaching(joins, minimum))
-
   there_is_only_one_pairing(reaching(all, minimum), strong, reaching(joins, minimum))
 }
 

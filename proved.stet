@@ -4,7 +4,6 @@ import ./assembly_rule { all_alone, with_joins }
 import ./choice_rule { chosen_from, is_offered }
 import ./ends
 import ./greedy_rule
-import ./ranking
 import ./sherds { Assembly, EdgeJoin, Join, Limit, Matching, Score, SherdCount }
 
 // A minimum takes away the pairs that score less, and changes no other.
@@ -21,7 +20,6 @@ pub fn pair_both_ways(
 
   all = sherds.pair_up(sherd_count, joins)
   strong = sherds.pair_up(sherd_count, joins, minimum)
-  prove ranking.reaching(joins, 0) == joins
   proof greedy_rule.only_weak_pairs_go(joins, minimum, all.pairs(), strong.pairs())
   (all, strong)
 }

@@ -52,7 +52,6 @@ pub fn final_offers(
     invariant are_final_down_to(tier.highest + 1, joins, offers)
       and are_let_in(tier, joins, offers, dealt.joins)
     invariant tier.lowest == planner.levels_left() and are_sensible(paired.room, planner.sample)
-    invariant planner.floor == tiers.lowest_level(minimum)
     decreases tier.lowest
 
     spec (before, open) = (offers, dealt.joins)
