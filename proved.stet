@@ -4,6 +4,8 @@ import ./assembly_rule { all_alone, with_joins }
 import ./choice_rule { chosen_from, is_offered }
 import ./ends
 import ./greedy_rule
+import ./ranking
+import ./refusals
 import ./sherds { Assembly, EdgeJoin, Join, Limit, Matching, Score, SherdCount }
 
 // A minimum takes away the pairs that score less, and changes no other.
@@ -12,6 +14,7 @@ pub fn pair_both_ways(
   joins: [Join],
   minimum: Score,
 ) -> (Matching, Matching) {
+  claim succeeds == ranking.are_sensible(sherd_count, joins)
   claim if succeeds {
     every join: Join {
       result.1.pairs().has(join) == (result.0.pairs().has(join) and join.score >= minimum)
@@ -32,6 +35,7 @@ pub fn assemble_both_ways(
   limit: Limit,
   minimum: Score,
 ) -> (Assembly, Assembly) {
+  claim succeeds == refusals.are_acceptable(edge_counts, candidates, glued)
   claim if succeeds {
     every join: EdgeJoin {
       result.1.kept.has(join)
