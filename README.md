@@ -6,7 +6,7 @@ joins and greedily taking the best one still available, whatever the number of t
 fall short of the best possible total. Ten million sherds take about a quarter of a second.
 
 It can also match each of a sherd's edges, and [assemble whole vessels](#assembling-vessels). That
-takes about three seconds.
+takes about three seconds. Both can skip the candidates below [a minimum score](#a-minimum-score).
 
 ## Using it
 
@@ -32,7 +32,7 @@ fn main() {
 
 | Call | What it does |
 |-|-|
-| `pair_up(sherd_count, joins)` | Pairs the sherds numbered `0..sherd_count`. It fails with a `BadJoin` if a join names an unknown sherd, or the same sherd twice. |
+| `pair_up(sherd_count, joins, minimum = 0)` | Pairs the sherds numbered `0..sherd_count`. It fails with a `BadJoin` if a join names an unknown sherd, or the same sherd twice. |
 | `matching.partner(sherd)` | Returns the sherd's partner, or none. The sherd has to be in the collection. |
 | `matching.pairs()` | Returns the joins that were taken, in order, each with its lower sherd as `a`. |
 
@@ -102,6 +102,26 @@ Each edge takes 8 bytes while the joins are chosen, even if it has no candidate.
 A `Dig` has `edge_counts()`, which are all 4, and the same candidates by edge as `edge_joins()`. Its
 `were_joined(a, b)` tells whether two ends were the two sides of one break.
 
+## A minimum score
+
+```stet
+import museum/sherds { Join }
+
+fn main() {
+  joins = [Join { a: 0, b: 1, score: 70 }, Join { a: 2, b: 3, score: 69 }]
+  matching = sherds.pair_up(4, joins, minimum: 70)
+  for pair in matching.pairs() { Console.print("{pair.a} joins {pair.b}") }  // just 0 and 1
+}
+```
+
+`assemble` takes a `minimum` too, after its limit. It can be any score, and is 0 if it's left out.
+Candidates that score less are skipped, so they're never paired, kept or set aside. The others fare
+just as they do with no minimum. Each listing of a join stands on its own score, and the minimum
+doesn't apply to glued joins.
+
+A join that makes no sense is refused even if it scores below the minimum. Its position is counted in
+the whole list.
+
 ## The demo
 
     $ stet build demo/main.stet -o tmp/demo && tmp/demo --sherds 10000000 --seed 1
@@ -125,6 +145,10 @@ Given a limit, it assembles vessels instead. The dig's pots had 48 sherds each.
     kept joins          15,204,445
       real ones         14,699,303
     joins set aside      3,121,875
+
+With or without a limit, `--minimum PERCENT` skips the candidates that have less than that percentage
+of a perfect score. It's a whole number from 0 to 100. "candidate joins" still counts all of them.
+Adding `--minimum 95` to the run above leaves 388,935 joins set aside.
 
 ## Speed
 
@@ -150,11 +174,14 @@ sample that chooses the tiers. That's the slowest that we know, and it peaks at 
 Assembling the dig takes 3 to 4 seconds on four cores, and 10 on one. The demo peaks at 2.6 GB,
 of which the dig and its candidates are 1.3 GB.
 
+A minimum makes no copy of the list. At 95%, the dig is paired or assembled in about three quarters of
+the time.
+
 ## How it works
 
 The joins are let in a tier at a time, from the best down (tiers.stet), and the suitor algorithm
 runs to its end on each. A tier's pairs are final, so a later join that touches one is skipped, as
-three in four are on a dig.
+three in four are on a dig. The tiers stop at the minimum score.
 
 The sherds are divided into as many as 256 shares (shares.stet), which trade proposals in batches.
 In a tier's first round (opening.stet) every sherd proposes to its first choice, and two that choose
@@ -171,23 +198,28 @@ those (choosing.stet). One thread then takes the chosen joins, best first, throu
 ## What's proved
 
 For any collection, and with no check of the answer at run time:
-- `pair_up` refuses a list just when it has a bad join. It points out the first one, and its kind.
-- The pairs are the ones that come from sorting the joins and taking each whose sherds are both
-  still free (greedy_rule.stet). The ranking has no circles, and no ties between different joins.
+- `pair_up` refuses a list just when it has a bad join, whatever the minimum. It points out the
+  first one, and its kind.
+- The pairs are the ones that come from sorting the joins that reach the minimum, and taking each
+  whose sherds are both still free (greedy_rule.stet). The ranking has no circles, and no ties between
+  different joins.
 - The matching has the caller's count of sherds. `partner` names another sherd of the collection, is
   mutual, and never gives two sherds the same partner.
 - `pairs()` lists just the pairs that `partner` gives, once each and in order.
 - `pair_up` and `pairs()` always end, and never panic.
 - `assemble` refuses just what's described above, with the right list, position and flaw.
-- Its kept joins, joins set aside and vessels are the ones that the three steps give, in the orders
-  described (choice_rule.stet and assembly_rule.stet). They depend only on which candidates are
-  offered, and not on their order, their direction or repeats.
+- Its kept joins, joins set aside and vessels are the ones that the three steps give for the
+  candidates that reach the minimum, in the orders described (choice_rule.stet and
+  assembly_rule.stet). They depend only on which candidates are offered, and not on their order,
+  their direction or repeats.
 - No edge is in two joins, kept or set aside. `attached_to` gives just what the kept joins attach.
 - Every sherd is in exactly one vessel, and no vessel is empty. Two sherds share a vessel just when
   kept joins connect them.
 - Every glued join is kept. A vessel exceeds the limit only if glued joins alone connect all its
   sherds.
 - `assemble` always ends, and never panics.
+- No candidate below the minimum is paired, kept or set aside. One that reaches it is paired, kept or
+  set aside just as it is with no minimum (proved.stet).
 - The simulated edges get a perfect score just when they're identical.
 
 The proofs assume that the call doesn't run out of memory or get stopped, and that a parallel loop
@@ -220,6 +252,10 @@ too. A busy machine can also miss a limit, so a slow layout is tried again for 1
 `assemble` is compared with a plain method of its own (reference/plain_assembly.stet) on random
 collections. test/whole_vessels.stet does that for a partly glued dig and a long chain of ten million
 sherds each, and for a million with many ties on one, two, three and all threads.
+
+Both plain methods also take a minimum. They're compared with it on random collections, on the pairs
+of a dig of ten million, and on the vessels of the million with ties. test/weak_joins.stet checks that
+a minimum takes only the weak joins from an assembly of ten million.
 
 The gate doesn't run slow/new_caller.sh, which takes about ten minutes. It runs the examples above in
 a new project, and proves them with an empty cache, along with other calls under

@@ -23,9 +23,10 @@ try_example() {
   diff ../expected ../printed
 }
 
-mkdir src/vessels
+mkdir src/vessels src/minimum
 try_example 1 src/main.stet '0 joins 3\n1 joins 2\n4 is left single\n'
 try_example 2 src/vessels/main.stet '[0, 1, 2]\n[3]\nlook at 2 and 3\n'
+try_example 3 src/minimum/main.stet '0 joins 1\n'
 
 # Whatever the input, a caller can meet each `require` of ours from the count that it passed, and
 # look up the join that a failure points to.
