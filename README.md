@@ -197,45 +197,61 @@ those (choosing.stet). One thread then takes the chosen joins, best first, throu
 
 ## What's proved
 
-For any collection, and with no check of the answer at run time:
-- `pair_up` refuses a list just when it has a bad join, whatever the minimum. It points out the
-  first one, and its kind.
+These hold for any collection and any minimum. None relies on checking the answer at run time.
+
+Pairing:
+- `pair_up` refuses a list just when it has a bad join. It points out the first one, and what's wrong
+  with it.
 - The pairs are the ones that come from sorting the joins that reach the minimum, and taking each
-  whose sherds are both still free (greedy_rule.stet). The ranking has no circles, and no ties between
-  different joins.
-- The matching has the caller's count of sherds. `partner` names another sherd of the collection, is
-  mutual, and never gives two sherds the same partner.
+  whose sherds are both still free (greedy_rule.stet). All joins have one ranking, with no ties
+  between different joins.
+- Every sherd has an answer from `partner`: none, or another sherd that names it in return. No two
+  sherds have the same partner.
 - `pairs()` lists just the pairs that `partner` gives, once each and in order.
 - `pair_up` and `pairs()` always end, and never panic.
-- `assemble` refuses just what's described above, with the right list, position and flaw.
-- Its kept joins, joins set aside and vessels are the ones that the three steps give for the
-  candidates that reach the minimum, in the orders described (choice_rule.stet and
-  assembly_rule.stet). They depend only on which candidates are offered, and not on their order,
-  their direction or repeats.
+
+Assembling:
+- `assemble` refuses just what [Assembling vessels](#assembling-vessels) says, with the right list,
+  position and flaw.
+- The kept joins, the joins set aside and the vessels are just what that section's three steps give
+  for the candidates that reach the minimum. They come in the orders that it describes
+  (choice_rule.stet and assembly_rule.stet).
+- It makes no difference if you reorder the candidates, turn one round, or repeat one with the same
+  score.
 - No edge is in two joins, kept or set aside. `attached_to` gives just what the kept joins attach.
 - Every sherd is in exactly one vessel, and no vessel is empty. Two sherds share a vessel just when
   kept joins connect them.
 - Every glued join is kept. A vessel exceeds the limit only if glued joins alone connect all its
   sherds.
 - `assemble` always ends, and never panics.
-- No candidate below the minimum is paired, kept or set aside. One that reaches it is paired, kept or
-  set aside just as it is with no minimum (proved.stet).
-- The simulated edges get a perfect score just when they're identical.
 
-The proofs assume that the call doesn't run out of memory or get stopped, and that a parallel loop
-gives the result of a plain one, as Stet promises. That's what makes the answer the same on any
-number of threads. They cover the rounds as the matcher plays them, and no other timing.
+The minimum:
+- No candidate below it is paired, kept or set aside.
+- A candidate that reaches it is paired, kept or set aside just as it is with no minimum
+  (proved.stet).
 
-To rely on those in your own proofs, put a claim about the result on your function that calls
-`pair_up` or `assemble`. A `claim never panics` there wasn't proved when we last tried it. A `must`
-line can't use the longer proofs. So `must not panic` refuses the call, and under
-`must only panic explicitly` you look up a partner in a list of your own with
-`labels.get(partner) else panic(…)`.
-`stet add` also reports a few unproved guards and loops. None of those can make `pair_up` or
-`assemble` panic or hang.
+The simulated dig:
+- Two edges get a perfect score just when they're identical.
+
+The proofs assume that the call doesn't run out of memory or get stopped. They also assume that a
+parallel loop gives the result of a plain one, as Stet promises. That's what makes the answer the same
+on any number of threads.
+
+Looking up a sherd, edge or vessel that doesn't exist, as with `partner` or `vessel_of`, does panic.
+
+If you prove your own code:
+- To use these rules, put a claim about the result on your function that calls `pair_up` or
+  `assemble`.
+- Your own `claim never panics` on that function wasn't proved when we last tried it, and
+  `must not panic` refuses the call.
+- `must only panic explicitly` allows the call, but can't use the longer proofs. So to look up a
+  partner in a list of your own, write `labels.get(partner) else panic(…)`.
+- `stet add` reports a few unproved guards and loops. None of those can make `pair_up` or `assemble`
+  panic or hang.
 
 **Only tested:**
-- that proposals which are delayed or reordered across rounds would give the same pairs
+- that the pairs would be the same if proposals were delayed or reordered across rounds. The matcher
+  delivers each one in the round in which it's made, and the proofs cover just that.
 - that the matcher and `assemble` finish in good time
 - that the order and direction of the glued joins make no difference to an assembly
 - the rest of the simulated dig, and the demo
