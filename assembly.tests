@@ -38,6 +38,24 @@ test "glue beats a score and the limit" {
   expect found.set_aside == joins("2.2-3.0 (60)") and found.all_vessels() == [[0, 1, 2], [3]]
 }
 
+test "gluing a join that was set aside can set another aside" {
+  candidates = joins("0.0-1.0 (90), 2.0-3.0 (80), 1.1-2.1 (70), 1.1-4.0 (60)")
+  before = assemble([1, 2, 2, 1, 1], candidates, [], limit: 3)
+  expect before.kept == joins("0.0-1.0 (90), 2.0-3.0 (80)")
+  expect before.set_aside == joins("1.1-2.1 (70)") and before.all_vessels() == [[0, 1], [2, 3], [4]]
+
+  after = assemble([1, 2, 2, 1, 1], candidates, joins("1.1-2.1 (70)"), limit: 3)
+  expect after.kept == joins("0.0-1.0 (90), 1.1-2.1 (70)")
+  expect after.set_aside == joins("2.0-3.0 (80)") and after.all_vessels() == [[0, 1, 2], [3], [4]]
+}
+
+test "the highest edge counts like any other" {
+  candidates = joins("2.0-0.254 (5), 2.254-0.254 (5), 2.254-0.0 (5)")
+  found = assemble([255, 0, 255], candidates, [], limit: 2)
+  expect found.kept == joins("0.0-2.254 (5), 0.254-2.0 (5)") and found.set_aside.is_empty()
+  expect found.all_vessels() == [[0, 2], [1]] and found.attached_to(end("2.254")) == end("0.0")
+}
+
 test "one edge each gives the pairs" {
   found = assemble([1; 5], joins("0.0-1.0 (70), 1.0-2.0 (90), 3.0-0.0 (10)"), [], limit: 2)
   expect found.kept == joins("0.0-3.0 (10), 1.0-2.0 (90)")
@@ -174,6 +192,20 @@ test "glue needs no score" {
   found = assemble([1, 2, 2, 1, 1], candidates, joins("1.0-0.0 (3)"), limit: 5, minimum: 50)
   expect found.kept == joins("0.0-1.0 (3), 2.1-3.0 (50)") and found.set_aside.is_empty()
   expect found.all_vessels() == [[0, 1], [2, 3], [4]]
+}
+
+test "a glued join that's also a candidate is kept once, with its glued score" {
+  found = assemble([1, 1], joins("0.0-1.0 (99)"), joins("1.0-0.0 (2)"), limit: 1, minimum: 50)
+  expect found.kept == joins("0.0-1.0 (2)") and found.set_aside.is_empty()
+  expect found.all_vessels() == [[0, 1]]
+}
+
+test "a vessel that's glued beyond the limit takes only the candidates that reach the minimum" {
+  (candidates, glued) = (joins("0.1-1.1 (50), 2.0-0.1 (40)"), joins("0.0-1.0 (0)"))
+  (minimum, kept) = each((50, "0.0-1.0 (0), 0.1-1.1 (50)"), (51, "0.0-1.0 (0)"))
+  found = assemble([2, 2, 1], candidates, glued, limit: 1, minimum: u32(minimum))
+  expect found.kept == joins(kept) and found.set_aside.is_empty()
+  expect found.all_vessels() == [[0, 1], [2]]
 }
 
 test "a bad candidate below the minimum is still refused, by its position in the whole list" {

@@ -31,6 +31,13 @@ test "the first bad join is pointed out" {
   expect "{BadJoin.joined_to_itself(0)}" == "join 0 joins a sherd to itself"
 }
 
+test "an unknown sherd is the first flaw to be named, and a weak join can be the first bad one" {
+  expect pair_up(3, [join(0, 1, 5), join(3, 3, 5)]) fails :unknown_sherd(1)
+
+  joins = [join(0, 1, 90), join(0, 0, 0), join(1, 3, 80)]
+  expect pair_up(3, joins, minimum: 50) fails :joined_to_itself(1)
+}
+
 test "a bad join is found anywhere in a long list, however low its score" {
   var joins = List.filled_by(5000, i => join(i % 99, 99, i + 1))
   at = each(0, 63, 64, 2500, 4991, 4992, 4999)
@@ -93,6 +100,12 @@ test "a join that scores exactly the minimum counts" {
 
   found = pair_up(5, joins, minimum: 11)
   expect found.pairs() == [join(1, 2, 90)] and found.partner(0) is none
+}
+
+test "ties at the minimum are broken as any others are" {
+  joins = [join(4, 5, 4), join(3, 2, 5), join(2, 1, 5), join(3, 0, 5), join(0, 4, 5)]
+  expect pair_up(6, joins, minimum: 5).pairs() == [join(0, 3, 5), join(1, 2, 5)]
+  expect pair_up(6, joins, minimum: 4).pairs() == [join(0, 3, 5), join(1, 2, 5), join(4, 5, 4)]
 }
 
 test "each listing of a join has to reach the minimum by itself" {

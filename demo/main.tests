@@ -24,6 +24,18 @@ test "it reports on a small dig" {
   expect run_main(["--sherds", "100"]) == (0, expected)
 }
 
+test "a lone sherd has no joins, and no pairs to show" {
+  expected = """
+    sherds                       1
+    candidate joins              0
+    pairs                        0
+      real neighbours            0
+    left single                  1
+
+    """
+  expect run_main(["--sherds", "1"]) == (0, expected)
+}
+
 test "a count that's out of range is refused" {
   expect run_main(["--sherds", "4294967296"]) == (2, "")
 }
@@ -39,6 +51,19 @@ test "given a limit, it assembles the dig instead" {
 
     """
   expect run_main(["--sherds", "100", "--limit", "48"]) == (0, expected)
+}
+
+test "a limit of 1 sets every chosen join aside" {
+  expected = """
+    sherds                  48,000
+    candidate joins        192,000
+    vessels                 48,000
+    kept joins                   0
+      real ones                  0
+    joins set aside         88,008
+
+    """
+  expect run_main(["--sherds", "48000", "--seed", "1", "--limit", "1"]) == (0, expected)
 }
 
 test "a limit below 1 is refused" {
