@@ -2,7 +2,7 @@
 
 must only panic explicitly
 
-import ./ranking { Bid, Join, Sherd, bid, join_of, no_bid, nobody }
+import ./ranking { Arc, Bid, Sherd, bid, join_of, no_bid, nobody }
 import ./rows { Rows }
 import ./shares { Layout }
 import ./sherd_set { Numbering, SherdSet }
@@ -14,8 +14,8 @@ pub type Candidates {
   pub readonly sherds: List<Sherd>,  // whose row each is
   numbering: Numbering,
   rows: Rows,
-  pub readonly ends: ProofOnly<List<Join>>,  // the joins whose `a` is in this share
-  aims: ProofOnly<List<Bid?>>,               // what `take_best` last returned for each row
+  pub readonly arcs: ProofOnly<List<Arc>>,  // those that start in this share
+  aims: ProofOnly<List<Bid?>>,              // what `take_best` last returned for each row
 }
   claim 0 <= @share < @layout.share_count() and @numbering.set.room == @layout.size_of(@share)
   claim @rows.count() == @sherds.size and @aims.size == @sherds.size
@@ -25,13 +25,13 @@ pub type Candidates {
   // A row has only its sherd's joins, and has all of those that are below its aim.
   claim every row, sherd in @sherds {
     every wanted in @rows.untried(row) {
-      @ends.has(join_of(sherd, wanted)) and wanted <= (@aims[row] else wanted)
+      @arcs.has(join_of(sherd, wanted)) and wanted <= (@aims[row] else wanted)
     }
   }
-  claim every join in @ends {
-    row = row_of(join.a, @layout, @numbering)
-    wanted = bid(join.score, join.b)
-    @sherds.get(row) == join.a
+  claim every arc in @arcs {
+    row = row_of(arc.a, @layout, @numbering)
+    wanted = bid(arc.score, arc.b)
+    @sherds.get(row) == arc.a
       and row < @aims.size
       and (@rows.untried(row).has(wanted) or (@aims[row] is some(aim) and wanted >= aim))
   }
@@ -61,39 +61,38 @@ pub spec fn Candidates.is_new(self) -> Bool {
   }
 }
 
-pub fn Candidates.new(layout: Layout, share: Int, ends: [Join]) -> Candidates {
+pub fn Candidates.new(layout: Layout, share: Int, arcs: [Arc]) -> Candidates {
   proved require 0 <= share < layout.share_count()
-  proved require every join in ends { layout.owns(share, join.a) and join.b != nobody }
-  claim result.layout == layout and result.share == share and result.ends == ends
+  proved require every arc in arcs { layout.owns(share, arc.a) and arc.b != nobody }
+  claim result.layout == layout and result.share == share and result.arcs == arcs
   claim result.is_new()
 
-  present = indexes_in(layout, share, ends)
+  present = indexes_in(layout, share, arcs)
   numbering = Numbering.new(present)
   sherds = sherds_at(layout, share, present)
-  homes = ends.map(join => u32(numbering.of(layout.index_of(join.a))))
+  homes = arcs.map(arc => u32(numbering.of(layout.index_of(arc.a))))
 
-  rows = Rows.new(sherds.size, ends, homes)
+  rows = Rows.new(sherds.size, arcs, homes)
   Candidates {
     layout,
     share,
     sherds,
     numbering,
     rows,
-    ends: proof_only(ends),
+    arcs: proof_only(arcs),
     aims: proof_only(no_aims(rows.count())),
   }
 }
 
 spec fn no_aims(count: Int) -> List<Bid?> { range_list(0, count).map(_ => none) }
 
-inline fn indexes_in(layout: Layout, share: Int, ends: [Join]) -> SherdSet {
-  proved require 0 <= share < layout.share_count(),
-    every join in ends { layout.owns(share, join.a) }
+inline fn indexes_in(layout: Layout, share: Int, arcs: [Arc]) -> SherdSet {
+  proved require 0 <= share < layout.share_count(), every arc in arcs { layout.owns(share, arc.a) }
   claim result.room == layout.size_of(share)
-  claim every join in ends { result.contains(layout.index_of(join.a)) }
+  claim every arc in arcs { result.contains(layout.index_of(arc.a)) }
 
   var present = SherdSet.new(layout.size_of(share))
-  for join in ends { present.add(layout.index_of(join.a)) }
+  for arc in arcs { present.add(layout.index_of(arc.a)) }
 
   present
 }
@@ -139,14 +138,14 @@ pub spec fn Candidates.is_for_the_same_joins(self, other: Candidates) -> Bool {
   @layout == other.layout
     and @share == other.share
     and @sherds == other.sherds
-    and @ends == other.ends
+    and @arcs == other.arcs
 }
 
 // Whether `next` is a sherd's next candidate after `last`, or is `no_bid` and it has no more.
-pub spec fn is_next(ends: [Join], sherd: Sherd, last: Bid?, next: Bid) -> Bool {
-  (next == no_bid or ends.has(join_of(sherd, next))) and every join in ends {
-    if join.a == sherd and bid(join.score, join.b) > next {
-      last is some(aim) and bid(join.score, join.b) >= aim
+pub spec fn is_next(arcs: [Arc], sherd: Sherd, last: Bid?, next: Bid) -> Bool {
+  (next == no_bid or arcs.has(join_of(sherd, next))) and every arc in arcs {
+    if arc.a == sherd and bid(arc.score, arc.b) > next {
+      last is some(aim) and bid(arc.score, arc.b) >= aim
     }
   }
 }
@@ -155,7 +154,7 @@ pub spec fn is_next(ends: [Join], sherd: Sherd, last: Bid?, next: Bid) -> Bool {
 pub spec fn Candidates.has_moved_on(self, before: Candidates, sherd: Sherd, next: Bid) -> Bool {
   @is_for_the_same_joins(before)
     and @aim(sherd) == next
-    and is_next(@ends, sherd, before.aim(sherd), next)
+    and is_next(@arcs, sherd, before.aim(sherd), next)
     and every other: Sherd { other == sherd or @aim(other) == before.aim(other) }
 }
 

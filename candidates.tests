@@ -1,4 +1,5 @@
 import ./dealing { Deal }
+import ./ranking { Join }
 import ./tiers
 
 fn Candidates.take_all(edit self, sherd: Sherd) -> List<Bid> {

@@ -1,10 +1,10 @@
-// Deals a tier's joins out to the shares at both their ends, so that no thread has to write to
+// Deals a tier's joins out to the shares of both their sherds, so that no thread has to write to
 // another's rows.
 
 must only panic explicitly
 
 import parallel
-import ./ranking { Join, are_sensible, is_sensible, lists, turned_around }
+import ./ranking { Arc, Join, are_sensible, is_sensible, lists, turned_around }
 import ./shares { Layout, Outbox, inbox }
 import ./sherd_set { SherdSet }
 import ./tiers { Senseless, Tier }
@@ -111,12 +111,11 @@ pub spec fn Deal.is_open(self, join: Join, paired: SherdSet) -> Bool {
   lists(@joins, join) and not paired.contains(join.a) and not paired.contains(join.b)
 }
 
-// Returns the joins that were dealt to a share and are still open, once for each of the share's
-// sherds that they join, with that sherd as `a`.
-pub fn Deal.still_open(self, share: Int, paired: SherdSet) -> List<Join> {
+// Returns the arcs that start in a share, for the joins that were dealt and are still open.
+pub fn Deal.still_open(self, share: Int, paired: SherdSet) -> List<Arc> {
   proved require 0 <= share < @layout.share_count(), paired.room == @layout.sherd_count
-  claim every join: Join {
-    result.has(join) == (@layout.share_of(join.a) == share and @is_open(join, paired))
+  claim every arc: Arc {
+    result.has(arc) == (@layout.share_of(arc.a) == share and @is_open(arc, paired))
   }
 
   var joins = half_open(@outboxes, share, paired)
@@ -128,7 +127,7 @@ pub fn Deal.still_open(self, share: Int, paired: SherdSet) -> List<Join> {
         and not paired.contains(join.b))
   }
 
-  from_both_ends(@layout, joins[..count])
+  with_both_arcs(@layout, joins[..count])
 }
 
 inline fn half_open(outboxes: [Outbox<Join>], share: Int, paired: SherdSet) -> List<Join> {
@@ -159,27 +158,27 @@ inline fn half_open(outboxes: [Outbox<Join>], share: Int, paired: SherdSet) -> L
   kept
 }
 
-// Adds the other end of each join that's within one share.
-inline fn from_both_ends(layout: Layout, joins: [Join]) -> List<Join> {
+// A join within one share was sent only once, so this adds its other arc.
+inline fn with_both_arcs(layout: Layout, joins: [Join]) -> List<Arc> {
   claim every join: Join {
     result.has(join)
       == (joins.has(join) or (layout.same_share(join.a, join.b) and joins.has(turned_around(join))))
   }
 
-  var ends = List<Join>()
-  ends.reserve_exact(joins.size + joins.count(join => layout.same_share(join.a, join.b)))
-  ends.extend(joins)
+  var arcs = List<Arc>()
+  arcs.reserve_exact(joins.size + joins.count(join => layout.same_share(join.a, join.b)))
+  arcs.extend(joins)
   for done, next in joins {
     invariant every join: Join {
-      ends.has(join)
+      arcs.has(join)
         == (joins.has(join)
           or (layout.same_share(join.a, join.b) and joins[..done].has(turned_around(join))))
     }
 
-    if layout.same_share(next.a, next.b) { ends.push(turned_around(next)) }
+    if layout.same_share(next.a, next.b) { arcs.push(turned_around(next)) }
   }
 
-  ends
+  arcs
 }
 
 proof fn hands_add_up(

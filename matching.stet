@@ -3,7 +3,7 @@ import parallel
 import ./greedy_rule { is_greedy, is_taken_or_beaten }
 import ./pairing
 import ./ranking {
-  Bid, Join, Score, Sherd, SherdCount, join_of, no_bid, nobody, other_of, reaching, score_of,
+  Arc, Bid, Join, Score, Sherd, SherdCount, join_of, no_bid, nobody, other_of, reaching, score_of,
 }
 import ./shares { Layout }
 import ./suitor
@@ -207,18 +207,17 @@ proof fn final_offers_are_greedy(joins: [Join], offers: [Bid]) {
   }
 }
 
-// `end` is the join as one of its two sherds sees it.
-proof fn an_offer_beats_worse_joins(joins: [Join], offers: [Bid], join: Join, end: Join) {
+proof fn an_offer_beats_worse_joins(joins: [Join], offers: [Bid], join: Join, arc: Arc) {
   require offers.size <= nobody,
     ranking.are_sensible(offers.size, joins),
     pairing.are_final(joins, offers)
-  require ranking.is_sensible(offers.size, end), end == join or end == ranking.turned_around(join)
+  require ranking.is_sensible(offers.size, arc), arc == join or arc == ranking.turned_around(join)
 
   spec pairs = pairs_led_by(offers, 0, offers.size)
 
-  claim if offers[end.a] >= ranking.bid(end.score, end.b) { is_taken_or_beaten(join, pairs) }
+  claim if offers[arc.a] >= ranking.bid(arc.score, arc.b) { is_taken_or_beaten(join, pairs) }
 
   lists_each_pair_in_order(offers, offers.size)
-  pair = join_of(end.a, offers[end.a])
-  prove offers[end.a] == no_bid or ranking.lists(pairs, pair)
+  pair = join_of(arc.a, offers[arc.a])
+  prove offers[arc.a] == no_bid or ranking.lists(pairs, pair)
 }

@@ -5,7 +5,7 @@ must only panic explicitly
 import ./candidates { Candidates, is_next }
 import ./courtship { Aim, is_a_fair_aim, is_current, is_free, is_on_its_way }
 import ./ranking {
-  Bid, Join, Sherd, are_sensible, bid, join_of, lists, no_bid, nobody, other_of, score_of,
+  Arc, Bid, Join, Sherd, are_sensible, bid, join_of, lists, no_bid, nobody, other_of, score_of,
 }
 import ./shares { Layout, has_no_repeats }
 
@@ -24,7 +24,7 @@ pub inline fn Proposal.offer(self) -> Bid { bid(@score, @from) }
 
 pub spec fn Proposal.wanted(self) -> Bid { bid(@score, @to) }
 
-// Whether a share has its sherds' ends of these joins, and their aims are fair.
+// Whether a share has its sherds' arcs for these joins, and their aims are fair.
 pub spec fn plays_fair(own: Candidates, joins: [Join], offers: [Bid]) -> Bool {
   offers.size == own.layout.sherd_count
     and are_sensible(offers.size, joins)
@@ -37,8 +37,8 @@ pub spec fn plays_fair(own: Candidates, joins: [Join], offers: [Bid]) -> Bool {
 }
 
 pub spec fn covers(own: Candidates, joins: [Join]) -> Bool {
-  every join: Join {
-    own.ends.has(join) == (own.layout.share_of(join.a) == own.share and lists(joins, join))
+  every arc: Arc {
+    own.arcs.has(arc) == (own.layout.share_of(arc.a) == own.share and lists(joins, arc))
   }
 }
 
@@ -67,8 +67,8 @@ pub spec fn only_moves_the_free(before: Candidates, after: Candidates, offers: [
 
 // Whether none of a share's free suitors has an offer that's still held.
 pub spec fn hold_nothing(own: Candidates, offers: [Bid]) -> Bool {
-  every join in own.ends {
-    if is_free(offers, join.a, own.aim(join.a)) { offers.get(join.b) != bid(join.score, join.a) }
+  every arc in own.arcs {
+    if is_free(offers, arc.a, own.aim(arc.a)) { offers.get(arc.b) != bid(arc.score, arc.a) }
   }
 }
 
@@ -84,7 +84,7 @@ pub spec fn can_propose(
     and are_the_free(own, offers, free)
     and are_the_pending(own, offers, [])
     and if is_first_round {
-      every join in own.ends { offers.get(join.b) == no_bid }
+      every arc in own.arcs { offers.get(arc.b) == no_bid }
     }
 }
 
@@ -133,7 +133,7 @@ spec fn have_moved_on(
     and has_no_repeats(hopes)
     and (every suitor: Sherd {
       if free.has(suitor) {
-        after.aim(suitor) is some(next) and is_next(before.ends, suitor, before.aim(suitor), next)
+        after.aim(suitor) is some(next) and is_next(before.arcs, suitor, before.aim(suitor), next)
       } else {
         after.aim(suitor) == before.aim(suitor)
       }
@@ -363,7 +363,7 @@ pub proof fn the_next_aim_is_fair(
   require covers(own, joins), own.layout.share_of(suitor) == own.share
   require is_a_fair_aim(joins, offers, suitor, own.aim(suitor)),
     is_free(offers, suitor, own.aim(suitor))
-  require is_next(own.ends, suitor, own.aim(suitor), next)
+  require is_next(own.arcs, suitor, own.aim(suitor), next)
   claim is_a_fair_aim(joins, offers, suitor, next)
 }
 
@@ -380,7 +380,7 @@ proof fn hopes_are_fair(
     have_moved_on(before, after, free, hopes)
   claim plays_fair(after, joins, offers) and have_different_suitors(hopes)
   claim every hope in hopes {
-    before.ends.has(Join { a: hope.from, b: hope.to, score: hope.score })
+    before.arcs.has(Arc { a: hope.from, b: hope.to, score: hope.score })
       and hope.to < offers.size
       and hope.offer() > no_bid
   }
@@ -412,7 +412,7 @@ proof fn a_pass_loses_nobody(
   require have_moved_on(before, after, were_free, hopes),
     are_sifted(offers, hopes, earlier, free, proposals)
   require every hope in hopes {
-    before.ends.has(Join { a: hope.from, b: hope.to, score: hope.score }) and hope.to < offers.size
+    before.arcs.has(Arc { a: hope.from, b: hope.to, score: hope.score }) and hope.to < offers.size
   }
 
   claim hold_nothing(after, offers)

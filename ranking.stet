@@ -9,6 +9,10 @@ pub type Score = u32
 // Two sherds that might fit together. It doesn't matter which of them is `a`.
 pub data Join { a: Sherd, b: Sherd, score: Score }
 
+// A join that has been turned to start from one of its sherds, which is `a`. Each join has two
+// arcs.
+pub type Arc = Join
+
 // No collection is large enough to have a sherd with this number.
 pub const nobody: Sherd = 0xffff_ffff
 
@@ -74,7 +78,7 @@ pub proof fn the_ranking_is_a_total_order(x: Join, y: Join, z: Join) {
   claim outranks(x, y) or outranks(y, x) or x == y or x == Join { a: y.b, b: y.a, score: y.score }
 }
 
-// A sherd that compares its own bids follows the ranking, whichever end of each join it's on.
+// A sherd that compares its own bids follows the ranking, whether it's `a` or `b` in each join.
 pub proof fn bids_follow_the_ranking(sherd: Sherd, x: Join, y: Join) {
   require x.a == sherd or x.b == sherd, y.a == sherd or y.b == sherd
 

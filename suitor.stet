@@ -18,7 +18,7 @@ import ./opening
 import ./pairing { are_open, is_paired_by, is_settled, mirrors, only_adds_pairs }
 import ./proposals { prefetch_distance }
 import ./ranking {
-  Bid, Join, Score, Sherd, are_sensible, bid, join_of, lists, no_bid, reaching, turned_around,
+  Arc, Bid, Join, Score, Sherd, are_sensible, bid, join_of, lists, no_bid, reaching, turned_around,
 }
 import ./shares { Layout }
 import ./sherd_set { SherdSet }
@@ -101,7 +101,7 @@ fn match_tier(take dealt: Deal, edit offers: [Bid], edit paired: SherdSet, solo_
   opening.pair_first_choices(dealt, edit offers, edit paired)
 
   spec (joins, opened, left) = (dealt.joins, offers, those_open(dealt.joins, paired))
-  var all = candidates_of(layout, open_ends(dealt, paired), proof_only(left))
+  var all = candidates_of(layout, open_arcs(dealt, paired), proof_only(left))
   court.run(layout, edit all, edit offers, solo_limit, proof_only(left))
   proof both_parts_settle_a_tier(joins, old offers, opened, offers, paired)
   add_winners(layout, all, offers, edit paired, proof_only(left))
@@ -116,32 +116,32 @@ spec fn those_open(joins: [Join], paired: SherdSet) -> [Join] {
   joins.filter(join => not paired.contains(join.a) and not paired.contains(join.b))
 }
 
-spec fn are_the_ends(layout: Layout, joins: [Join], ends: [List<Join>]) -> Bool {
-  ends.size == layout.share_count() and every share in 0..ends.size {
-    every join: Join {
-      ends[share].has(join) == (layout.share_of(join.a) == share and lists(joins, join))
+spec fn are_the_arcs(layout: Layout, joins: [Join], arcs: [List<Arc>]) -> Bool {
+  arcs.size == layout.share_count() and every share in 0..arcs.size {
+    every arc: Arc {
+      arcs[share].has(arc) == (layout.share_of(arc.a) == share and lists(joins, arc))
     }
   }
 }
 
-// Returns each share's joins after the opening round. It takes `dealt`, so that that doesn't take
+// Returns each share's arcs after the opening round. It takes `dealt`, so that that doesn't take
 // up memory together with the rows.
-fn open_ends(take dealt: Deal, paired: SherdSet) -> List<List<Join>> {
+fn open_arcs(take dealt: Deal, paired: SherdSet) -> List<List<Arc>> {
   proved require paired.room == dealt.layout.sherd_count
-  claim are_the_ends(dealt.layout, those_open(dealt.joins, paired), result)
+  claim are_the_arcs(dealt.layout, those_open(dealt.joins, paired), result)
 
   parallel.filled_by(dealt.layout.share_count(), share => dealt.still_open(share, paired))
 }
 
 fn candidates_of(
   layout: Layout,
-  take ends: List<List<Join>>,
+  take arcs: List<List<Arc>>,
   joins: ProofOnly<List<Join>>,
 ) -> List<Candidates> {
-  proved require are_sensible(layout.sherd_count, joins), are_the_ends(layout, joins, ends)
+  proved require are_sensible(layout.sherd_count, joins), are_the_arcs(layout, joins, arcs)
   claim court.are_for(layout, joins, result) and every own in result { own.is_new() }
 
-  parallel.filled_by(ends.size, share => Candidates.new(layout, share, ends[share]))
+  parallel.filled_by(arcs.size, share => Candidates.new(layout, share, arcs[share]))
 }
 
 // Adds the suitors that have ended up with a partner to `paired`.

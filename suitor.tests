@@ -40,7 +40,7 @@ test "any timing gives the greedy method's pairs" (seed: Int) {
       opening.open_in_any_order(edit rng, dealt, edit offers, edit paired)
     }
 
-    var all = candidates_of(layout, open_ends(dealt, paired), proof_only([]))
+    var all = candidates_of(layout, open_arcs(dealt, paired), proof_only([]))
     court_in_any_order(edit rng, layout, edit all, edit offers)
     add_winners(layout, all, offers, edit paired, proof_only([]))
     tier = planner.next(paired) else break

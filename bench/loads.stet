@@ -23,7 +23,7 @@ fn in_whole_percentages(take joins: List<Join>) -> List<Join> {
 
 const reach = 300
 
-// Most candidates are within `reach`, over half of those joins are listed from both ends, and one
+// Most candidates are within `reach`, over half of those joins are listed both ways round, and one
 // sherd in 50,000 is so plain that it has 4,000 candidates. There are about four joins to a sherd.
 fn numbered_by_find_spot(sherd_count: SherdCount) -> List<Join> {
   var rng = random.new(1), joins = List<Join>()

@@ -58,7 +58,7 @@ proof fn a_share_can_propose(
   require if is_first_round { offers == start.offers }
   claim proposals.can_propose(all[share], start.joins, offers, free[share], is_first_round)
 
-  prove every join in all[share].ends { start.offers.get(join.b) == no_bid }
+  prove every arc in all[share].arcs { start.offers.get(arc.b) == no_bid }
 }
 
 // What's true between the two steps of a round.
