@@ -4,23 +4,23 @@ must only panic explicitly
 
 import ./ranking { Bid, Join, bid, no_bid, nobody }
 
-// Each row of `bids` ends with `no_bid`, at the position that's in `ends`.
-pub type Rows { bids: List<Bid>, cursors: List<Cursor>, ends: ProofOnly<List<Int>> }
-  claim @ends.size == @cursors.size
+// Each row of `bids` stops at a `no_bid`, whose position is in `stops`.
+pub type Rows { bids: List<Bid>, cursors: List<Cursor>, stops: ProofOnly<List<Int>> }
+  claim @stops.size == @cursors.size
   claim every row in 0..@cursors.size {
-    @ends.get(row) is some(end) and is_in_a_row(@cursors[row], @bids, end)
+    @stops.get(row) is some(stop) and is_in_a_row(@cursors[row], @bids, stop)
   }
 
 // A row's best bid that hasn't been tried yet, and its position in `bids`. With the copy, a chain
 // of displacements has one cache miss less to wait for at each link.
 data Cursor { best: Bid, position: Size }
 
-spec fn is_in_a_row(cursor: Cursor, bids: [Bid], end: Int) -> Bool {
-  cursor.position <= end < bids.size
-    and bids[end] == no_bid
+spec fn is_in_a_row(cursor: Cursor, bids: [Bid], stop: Int) -> Bool {
+  cursor.position <= stop < bids.size
+    and bids[stop] == no_bid
     and cursor.best == bids[cursor.position]
-    and is_best_first(bids[cursor.position..end])
-    and not bids[cursor.position..end].has(no_bid)
+    and is_best_first(bids[cursor.position..stop])
+    and not bids[cursor.position..stop].has(no_bid)
 }
 
 spec fn is_best_first(row: [Bid]) -> Bool {
@@ -36,7 +36,7 @@ spec fn has_same_bids(x: [Bid], y: [Bid]) -> Bool {
 pub spec fn Rows.count(self) -> Int { @cursors.size }
 
 pub spec fn Rows.untried(self, row: Int) -> [Bid] {
-  if 0 <= row < @count() { @bids[@cursors[row].position..@ends[row]] } else { [] }
+  if 0 <= row < @count() { @bids[@cursors[row].position..@stops[row]] } else { [] }
 }
 
 // This falls whenever a bid is tried.
@@ -60,10 +60,10 @@ pub fn Rows.new(count: Size, joins: [Join], homes: [u32]) -> Rows {
     }
   }
 
-  ends = find_ends(count, homes)
-  var bids = lay_out(ends, joins, homes)
-  cursors = sort_each(edit bids, ends)
-  Rows { bids, cursors, ends: proof_only(ends) }
+  stops = find_stops(count, homes)
+  var bids = lay_out(stops, joins, homes)
+  cursors = sort_each(edit bids, stops)
+  Rows { bids, cursors, stops: proof_only(stops) }
 }
 
 spec fn are_homes(count: Int, joins: [Join], homes: [u32]) -> Bool {
@@ -102,74 +102,74 @@ spec fn with_bid(row: [Bid], newest: Bid) -> [Bid] {
   if row.size == 0 { [newest] } else { [max(newest, row[0]), min(newest, row[0])] + row[1..] }
 }
 
-spec fn start_of(ends: [Int], row: Int) -> Int {
-  if ends.get(row - 1) is some(end) { end + 1 } else { 0 }
+spec fn start_of(stops: [Int], row: Int) -> Int {
+  if stops.get(row - 1) is some(stop) { stop + 1 } else { 0 }
 }
 
-// Whether these can be the ends of rows that fill `size` places.
-spec fn are_ends(ends: [Int], size: Int) -> Bool {
-  size <= 1 << 57 and every j in 0..ends.size {
-    0 <= ends[j] < size and every i in 0..j { ends[i] < ends[j] }
+// Whether these can be the stops of rows that fill `size` places.
+spec fn are_stops(stops: [Int], size: Int) -> Bool {
+  size <= 1 << 57 and every j in 0..stops.size {
+    0 <= stops[j] < size and every i in 0..j { stops[i] < stops[j] }
   }
 }
 
-spec fn have_room(ends: [Int], homes: [u32]) -> Bool {
-  are_ends(ends, start_of(ends, ends.size)) and every row in 0..ends.size {
-    ends[row] == start_of(ends, row) + homes.count(home => home == row)
+spec fn have_room(stops: [Int], homes: [u32]) -> Bool {
+  are_stops(stops, start_of(stops, stops.size)) and every row in 0..stops.size {
+    stops[row] == start_of(stops, row) + homes.count(home => home == row)
   }
 }
 
-inline fn find_ends(count: Size, homes: [u32]) -> List<Int> {
+inline fn find_stops(count: Size, homes: [u32]) -> List<Int> {
   proved require count <= nobody, every home in homes { home < count }
   claim result.size == count and have_room(result, homes)
 
-  var ends = List.filled(count, 0)
+  var stops = List.filled(count, 0)
   for done, next in homes {
-    invariant every row in 0..count { ends[row] == homes[..done].count(home => home == row) }
+    invariant every row in 0..count { stops[row] == homes[..done].count(home => home == row) }
 
-    ends[next] += 1
+    stops[next] += 1
   }
 
   var size = 0
   for next in 0..count {
-    invariant size == start_of(ends, next) and size == next + homes.count(home => home < next)
-    invariant are_ends(ends[..next], size)
+    invariant size == start_of(stops, next) and size == next + homes.count(home => home < next)
+    invariant are_stops(stops[..next], size)
     invariant every row in 0..next {
-      ends[row] == start_of(ends, row) + homes.count(home => home == row)
+      stops[row] == start_of(stops, row) + homes.count(home => home == row)
     }
 
-    invariant every row in next..count { ends[row] == homes.count(home => home == row) }
+    invariant every row in next..count { stops[row] == homes.count(home => home == row) }
 
-    ends[next] += size
-    size = ends[next] + 1
+    stops[next] += size
+    size = stops[next] + 1
   }
 
-  ends
+  stops
 }
 
 // Whether each row's filled part is inside it, and is followed by `no_bid`.
-spec fn are_inside(fronts: [Int], ends: [Int], bids: [Bid]) -> Bool {
-  fronts.size == ends.size and are_ends(ends, bids.size) and every row in 0..ends.size {
-    start_of(ends, row) <= fronts[row] <= ends[row] and bids[ends[row]] == no_bid
+spec fn are_inside(fronts: [Int], stops: [Int], bids: [Bid]) -> Bool {
+  fronts.size == stops.size and are_stops(stops, bids.size) and every row in 0..stops.size {
+    start_of(stops, row) <= fronts[row] <= stops[row] and bids[stops[row]] == no_bid
   }
 }
 
-inline fn lay_out(ends: [Int], joins: [Join], homes: [u32]) -> List<Bid> {
-  proved require are_homes(ends.size, joins, homes), have_room(ends, homes)
-  claim are_ends(ends, result.size)
-  claim every row in 0..ends.size {
-    result[start_of(ends, row)..ends[row]] == rough_row(row, joins, homes, joins.size)
-      and result[ends[row]] == no_bid
+inline fn lay_out(stops: [Int], joins: [Join], homes: [u32]) -> List<Bid> {
+  proved require are_homes(stops.size, joins, homes), have_room(stops, homes)
+  claim are_stops(stops, result.size)
+  claim every row in 0..stops.size {
+    result[start_of(stops, row)..stops[row]] == rough_row(row, joins, homes, joins.size)
+      and result[stops[row]] == no_bid
   }
 
-  // Each front starts at the end of its row, and moves back as the row is filled.
-  var bids = List.filled((ends.last() else -1) + 1, no_bid), fronts = ends.list()
+  // Each front starts at its row's stop, and moves back as the row is filled.
+  var bids = List.filled((stops.last() else -1) + 1, no_bid), fronts = stops.list()
   for done, join in joins {
-    invariant every row in 0..ends.size {
-      bids[fronts[row]..ends[row]] == rough_row(row, joins, homes, done)
+    invariant every row in 0..stops.size {
+      bids[fronts[row]..stops[row]] == rough_row(row, joins, homes, done)
     }
 
-    insert(edit bids, edit fronts, homes[done], bid(join.score, join.b), proof_only(ends))
+    insert(edit bids, edit fronts, homes[done], bid(join.score, join.b), proof_only(stops))
   }
 
   bids
@@ -181,16 +181,16 @@ inline fn insert(
   edit fronts: [Int],
   home: Int,
   newest: Bid,
-  ends: ProofOnly<List<Int>>,
+  stops: ProofOnly<List<Int>>,
 ) {
   proved require 0 <= home < fronts.size,
-    are_inside(fronts, ends, bids),
-    start_of(ends, home) < fronts[home]
+    are_inside(fronts, stops, bids),
+    start_of(stops, home) < fronts[home]
   spec front = (old fronts)[home]
-  claim fronts == (old fronts).with_item_at(home, front - 1) and are_inside(fronts, ends, bids)
-  claim bids[front - 1..ends[home]] == with_bid((old bids)[front..ends[home]], newest)
+  claim fronts == (old fronts).with_item_at(home, front - 1) and are_inside(fronts, stops, bids)
+  claim bids[front - 1..stops[home]] == with_bid((old bids)[front..stops[home]], newest)
   claim every row in 0..fronts.size {
-    row == home or bids[fronts[row]..ends[row]] == (old bids)[fronts[row]..ends[row]]
+    row == home or bids[fronts[row]..stops[row]] == (old bids)[fronts[row]..stops[row]]
   }
 
   position = fronts[home] - 1
@@ -201,27 +201,27 @@ inline fn insert(
 
 // Sorts the rows, whose first two bids are in order already, and returns a cursor at the start of
 // each.
-inline fn sort_each(edit bids: [Bid], ends: [Int]) -> List<Cursor> {
-  proved require are_ends(ends, bids.size)
-  proved require every row in 0..ends.size {
-    is_rough(bids[start_of(ends, row)..ends[row]]) and bids[ends[row]] == no_bid
+inline fn sort_each(edit bids: [Bid], stops: [Int]) -> List<Cursor> {
+  proved require are_stops(stops, bids.size)
+  proved require every row in 0..stops.size {
+    is_rough(bids[start_of(stops, row)..stops[row]]) and bids[stops[row]] == no_bid
   }
 
-  claim result.size == ends.size
-  claim every row in 0..ends.size {
-    is_sorted_at(result[row], old bids, bids, start_of(ends, row), ends[row])
+  claim result.size == stops.size
+  claim every row in 0..stops.size {
+    is_sorted_at(result[row], old bids, bids, start_of(stops, row), stops[row])
   }
 
   var cursors = List<Cursor>()
-  cursors.reserve_exact(ends.size)
-  for next, end in ends {
-    invariant every at in start_of(ends, next)..bids.size { bids[at] == (old bids)[at] }
+  cursors.reserve_exact(stops.size)
+  for next, stop in stops {
+    invariant every at in start_of(stops, next)..bids.size { bids[at] == (old bids)[at] }
     invariant every row in 0..next {
-      is_sorted_at(cursors[row], old bids, bids, start_of(ends, row), ends[row])
+      is_sorted_at(cursors[row], old bids, bids, start_of(stops, row), stops[row])
     }
 
-    start = if next == 0 { 0 } else { ends[next - 1] + 1 }
-    if end - start > 2 { sort_best_first(edit bids[start..end]) }
+    start = if next == 0 { 0 } else { stops[next - 1] + 1 }
+    if stop - start > 2 { sort_best_first(edit bids[start..stop]) }
 
     cursors.push(Cursor { best: bids[start], position: start })
   }
@@ -231,11 +231,11 @@ inline fn sort_each(edit bids: [Bid], ends: [Int]) -> List<Cursor> {
 
 spec fn is_rough(row: [Bid]) -> Bool { not row.has(no_bid) and (row.size < 2 or row[0] >= row[1]) }
 
-spec fn is_sorted_at(cursor: Cursor, before: [Bid], after: [Bid], start: Int, end: Int) -> Bool {
+spec fn is_sorted_at(cursor: Cursor, before: [Bid], after: [Bid], start: Int, stop: Int) -> Bool {
   before.size == after.size
     and cursor.position == start
-    and is_in_a_row(cursor, after, end)
-    and has_same_bids(after[start..end], before[start..end])
+    and is_in_a_row(cursor, after, stop)
+    and has_same_bids(after[start..stop], before[start..stop])
 }
 
 // Most rows are short, and a usual sort would spend its time on branches that it guessed wrong.

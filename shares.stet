@@ -202,7 +202,7 @@ pub inline fn Outbox.fill_with_copies(
     @batch_for(share) == mail_for(share, layout, items, addressee, second_copy)
   }
 
-  find_batch_ends(edit @bounds, layout, items, addressee, second_copy)
+  find_stops(edit @bounds, layout, items, addressee, second_copy)
   count = @bounds[@bounds.size - 1]
   @items.clear()
   @items.reserve_exact(count)
@@ -312,55 +312,55 @@ proof fn mail_only_grows<T: Exact + Equal>(
   }
 }
 
-spec fn start_of(ends: [Int], share: Int) -> Int { ends.get(share - 1) else 0 }
+spec fn start_of(stops: [Int], share: Int) -> Int { stops.get(share - 1) else 0 }
 
-spec fn never_falls(ends: [Int]) -> Bool {
-  every j in 0..ends.size {
-    0 <= ends[j] and every i in 0..j { ends[i] <= ends[j] }
+spec fn never_falls(stops: [Int]) -> Bool {
+  every j in 0..stops.size {
+    0 <= stops[j] and every i in 0..j { stops[i] <= stops[j] }
   }
 }
 
-inline fn find_batch_ends<T: Plain + Equal>(
-  edit ends: [Int],
+inline fn find_stops<T: Plain + Equal>(
+  edit stops: [Int],
   layout: Layout,
   items: [T],
   addressee: pure fn(T) -> Sherd,
   second_copy: pure fn(T) -> T?,
 ) {
-  proved require ends.size == layout.share_count() + 1,
+  proved require stops.size == layout.share_count() + 1,
     can_be_sent(layout, items, addressee, second_copy)
-  claim every share in 0..ends.size {
-    ends[share]
-      == start_of(ends, share) + mail_for(share, layout, items, addressee, second_copy).size
+  claim every share in 0..stops.size {
+    stops[share]
+      == start_of(stops, share) + mail_for(share, layout, items, addressee, second_copy).size
   }
 
-  claim never_falls(ends) and ends[ends.size - 1] <= 2 * items.size
+  claim never_falls(stops) and stops[stops.size - 1] <= 2 * items.size
 
-  ends.fill(0)
+  stops.fill(0)
   for done, item in items {
-    invariant every share in 0..ends.size {
-      ends[share] == mail_for(share, layout, items[..done], addressee, second_copy).size
+    invariant every share in 0..stops.size {
+      stops[share] == mail_for(share, layout, items[..done], addressee, second_copy).size
     }
 
-    ends[layout.share_of(addressee(item))] += 1
-    if second_copy(item) is some(second) { ends[layout.share_of(addressee(second))] += 1 }
+    stops[layout.share_of(addressee(item))] += 1
+    if second_copy(item) is some(second) { stops[layout.share_of(addressee(second))] += 1 }
   }
 
   proof batches_lie_end_to_end(layout, items, addressee, second_copy)
-  for next in 1..ends.size {
+  for next in 1..stops.size {
     invariant every share in 0..next {
-      ends[share] == sent_before(share + 1, layout, items, addressee, second_copy)
+      stops[share] == sent_before(share + 1, layout, items, addressee, second_copy)
     }
 
-    invariant every share in next..ends.size {
-      ends[share] == mail_for(share, layout, items, addressee, second_copy).size
+    invariant every share in next..stops.size {
+      stops[share] == mail_for(share, layout, items, addressee, second_copy).size
     }
 
-    ends[next] += ends[next - 1]
+    stops[next] += stops[next - 1]
   }
 }
 
-// Each bound starts at the end of its batch, and moves back as the batch is filled.
+// Each bound starts at its batch's stop, and moves back as the batch is filled.
 inline fn post_all<T: Plain + Equal>(
   edit slots: [T],
   edit bounds: [Int],
@@ -383,21 +383,21 @@ inline fn post_all<T: Plain + Equal>(
         == mail_for(share, layout, items, addressee, second_copy)
   }
 
-  spec ends = bounds
+  spec stops = bounds
   for done, item in items {
     invariant every share in 0..bounds.size {
-      start_of(ends, share) <= bounds[share] <= ends[share]
+      start_of(stops, share) <= bounds[share] <= stops[share]
     }
 
     invariant every share in 0..bounds.size {
-      slots[bounds[share]..ends[share]]
+      slots[bounds[share]..stops[share]]
         == mail_for(share, layout, items[..done], addressee, second_copy)
     }
 
     proof mail_only_grows(done + 1, layout, items, addressee, second_copy)
-    post(edit slots, edit bounds, layout.share_of(addressee(item)), item, proof_only(ends))
+    post(edit slots, edit bounds, layout.share_of(addressee(item)), item, proof_only(stops))
     if second_copy(item) is some(second) {
-      post(edit slots, edit bounds, layout.share_of(addressee(second)), second, proof_only(ends))
+      post(edit slots, edit bounds, layout.share_of(addressee(second)), second, proof_only(stops))
     }
   }
 }
@@ -408,21 +408,21 @@ inline fn post<T: Plain + Equal>(
   edit bounds: [Int],
   to: Int,
   item: T,
-  ends: ProofOnly<List<Int>>,
+  stops: ProofOnly<List<Int>>,
 ) {
   proved require 0 <= to < bounds.size,
-    ends.size == bounds.size,
-    never_falls(ends),
-    ends[ends.size - 1] == slots.size
+    stops.size == bounds.size,
+    never_falls(stops),
+    stops[stops.size - 1] == slots.size
   proved require every share in 0..bounds.size {
-    start_of(ends, share) <= bounds[share] <= ends[share]
+    start_of(stops, share) <= bounds[share] <= stops[share]
   }
 
-  proved require start_of(ends, to) < bounds[to]
+  proved require start_of(stops, to) < bounds[to]
   claim bounds == (old bounds).with_item_at(to, (old bounds)[to] - 1)
-  claim slots[bounds[to]..ends[to]] == [item] + (old slots)[(old bounds)[to]..ends[to]]
+  claim slots[bounds[to]..stops[to]] == [item] + (old slots)[(old bounds)[to]..stops[to]]
   claim every share in 0..bounds.size {
-    share == to or slots[bounds[share]..ends[share]] == (old slots)[bounds[share]..ends[share]]
+    share == to or slots[bounds[share]..stops[share]] == (old slots)[bounds[share]..stops[share]]
   }
 
   bounds[to] -= 1

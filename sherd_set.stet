@@ -170,18 +170,18 @@ pub fn SherdSet.members(self) -> List<Sherd> {
   members
 }
 
-pub spec fn SherdSet.members_below(self, end: Int) -> [Sherd] {
-  claim result.size == @rank(end)
-  claim every k, member in result { member < end and @contains(member) and @rank(member) == k }
-  claim every sherd in 0..end {
+pub spec fn SherdSet.members_below(self, stop: Int) -> [Sherd] {
+  claim result.size == @rank(stop)
+  claim every k, member in result { member < stop and @contains(member) and @rank(member) == k }
+  claim every sherd in 0..stop {
     if @contains(sherd) { result.has(u32(sherd)) }
   }
 
-  if end <= 0 { return [] }
-  if @contains(end - 1) {
-    @members_below(end - 1) + [u32(end - 1)]
+  if stop <= 0 { return [] }
+  if @contains(stop - 1) {
+    @members_below(stop - 1) + [u32(stop - 1)]
   } else {
-    @members_below(end - 1)
+    @members_below(stop - 1)
   }
 }
 

@@ -31,7 +31,7 @@ pub inline fn level_of(join: Join) -> Level { bid(join.score, min(join.a, join.b
 // A join reaches a minimum score just when its level is at least this.
 pub inline fn lowest_level(minimum: Score) -> Level { bid(minimum, nobody) }
 
-// The joins whose levels are in this range, which includes both ends.
+// The joins whose levels are in this range, which includes both bounds.
 pub data Tier { lowest: Level, highest: Level } where lowest <= highest
 
 pub fn all_from(lowest: Level) -> Tier { Tier { lowest, highest: u64.max_value() } }
@@ -300,7 +300,7 @@ proof fn three_sieves_make_one(tier: Tier, joins: [Join], paired: SherdSet) {
     == those_half_open(tier.members(joins), paired).filter(join => not paired.contains(join.b))
 }
 
-// Stores a group's half-open members in `kept` from `start` on, and returns where they end.
+// Stores a group's half-open members in `kept` from `start` on, and returns where they stop.
 inline fn Tier.keep_half_open(
   self,
   joins: [Join],
@@ -316,15 +316,15 @@ inline fn Tier.keep_half_open(
   claim kept[..result] == (old kept)[..start] + those_half_open(members, paired)
 
   // No branch could guess these tests, so each join is stored, and only counted if it passes.
-  var end: Int = start
+  var stop: Int = start
   @each_in_group(joins, at, (done, join) => {
-    invariant kept[..end] == (old kept)[..start] + those_half_open(members[..done], paired)
+    invariant kept[..stop] == (old kept)[..start] + those_half_open(members[..done], paired)
 
-    kept[end] = join
-    end += Int(not paired.has(join.a))
+    kept[stop] = join
+    stop += Int(not paired.has(join.a))
   })
 
-  end
+  stop
 }
 
 // Moves the joins whose `b` is still single to the front, and returns their number.
