@@ -12,7 +12,7 @@ import ./edges { Edges }
 import ./ends {
   EdgeJoin, End, Limit, are_apart, are_sensible, is_below, is_known, reaching, upright,
 }
-import ./forest { Forest, Sifted }
+import ./forest { Forest, Decided }
 import ./ranking { Score, Sherd }
 import ./refusals { Refusal }
 import ./vessels { Vessels }
@@ -102,7 +102,7 @@ fn put_together(
   var forest = Forest.new(edges.counts.size)
   forest.glue(glued)
   spec start = forest.grouping()
-  Sifted { kept: added, set_aside } = take forest.sift(chosen, limit)
+  Decided { kept: added, set_aside } = take forest.add_within_limit(chosen, limit)
   proof assembly_rule.each_join_goes_one_way(start, chosen, limit)
 
   kept = in_order_with(added, glued)

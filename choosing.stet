@@ -30,9 +30,9 @@ pub fn choose(
   claim result == chosen_from(strong, glued)
   claim is_choice(result, strong, glued) and is_best_first(result)
 
-  open = open_joins(edges, candidates, used, glued, minimum)
-  spec offered = open
-  pairs = pair_edges(edges, open)
+  eligible = eligible_joins(edges, candidates, used, glued, minimum)
+  spec offered = eligible
+  pairs = pair_edges(edges, eligible)
   var chosen = by_end(edges, pairs)
   proof the_pairs_make_a_choice(edges, strong, glued, offered, pairs, chosen)
   sort_best_first(edit chosen)
@@ -50,16 +50,17 @@ fn sort_best_first(edit chosen: [EdgeJoin]) {
   })
 }
 
-// It takes `open`, so that that's freed before the pairs are turned back into ends.
-fn pair_edges(edges: Edges, take open: List<Join>) -> List<Join> {
-  proved require ranking.are_sensible(edges.total, open)
-  claim is_greedy(result, old open) and every pair in result { pair.a < pair.b < edges.total }
+// It takes `eligible`, so that that's freed before the pairs are turned back into ends.
+fn pair_edges(edges: Edges, take eligible: List<Join>) -> List<Join> {
+  proved require ranking.are_sensible(edges.total, eligible)
+  claim is_greedy(result, old eligible) and every pair in result { pair.a < pair.b < edges.total }
 
-  found = matching.find(edges.total, open) catch _ { never }
+  found = matching.find(edges.total, eligible) catch _ { never }
   found.pairs()
 }
 
-fn open_joins(
+// Returns the candidates that reach the minimum and are free of glue, by their edges' numbers.
+fn eligible_joins(
   edges: Edges,
   candidates: [EdgeJoin],
   used: SherdSet,
@@ -67,18 +68,18 @@ fn open_joins(
   minimum: Score,
 ) -> List<Join> {
   proved require are_sensible(edges.counts, candidates), marks(used, edges, glued)
-  claim are_the_open(edges, reaching(candidates, minimum), glued, result)
+  claim are_the_eligible(edges, reaching(candidates, minimum), glued, result)
   claim ranking.are_sensible(edges.total, result)
 
   numbered = by_number(edges, candidates)
-  open = parallel.filter(
+  eligible = parallel.filter(
     numbered,
     join => join.score >= minimum and not is_in(used, join.a) and not is_in(used, join.b),
   )
 
   // A caller's shorter search needs this step.
-  proof the_open_are_left(edges, candidates, glued, used, minimum, numbered, open)
-  open
+  proof the_eligible_are_left(edges, candidates, glued, used, minimum, numbered, eligible)
+  eligible
 }
 
 // `parallel.filter` is proved for any list, so its test has to take any number.

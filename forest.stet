@@ -51,13 +51,13 @@ pub fn Forest.glue(edit self, glued: [EdgeJoin]) {
   }
 }
 
-pub data Sifted { kept: List<EdgeJoin>, set_aside: List<EdgeJoin> }
+pub data Decided { kept: List<EdgeJoin>, set_aside: List<EdgeJoin> }
 
 // How many joins ahead to start fetching.
 const prefetch_distance = 16
 
 // Adds each join in turn, unless it would merge two vessels into one that exceeds the limit.
-pub fn Forest.sift(edit self, chosen: [EdgeJoin], limit: Limit) -> Sifted {
+pub fn Forest.add_within_limit(edit self, chosen: [EdgeJoin], limit: Limit) -> Decided {
   proved require are_within(@grouping().size, chosen)
   spec start = (old self).grouping()
   claim result.kept == kept_from(start, chosen, limit)
@@ -79,7 +79,7 @@ pub fn Forest.sift(edit self, chosen: [EdgeJoin], limit: Limit) -> Sifted {
     if @try_to_add(join, limit) { kept.push(join) } else { set_aside.push(join) }
   }
 
-  Sifted { kept, set_aside }
+  Decided { kept, set_aside }
 }
 
 fn Forest.try_to_add(edit self, join: EdgeJoin, limit: Limit) -> Bool {

@@ -245,14 +245,14 @@ fn find_suitors(dealt: Deal, share: Int, paired: SherdSet, edit choices: [Bid]) 
   proved require is_untouched(dealt, share, paired, choices)
   claim has_chosen(dealt, share, old choices, choices) and are_the_suitors(dealt, share, result)
 
-  choose(dealt, share, edit choices)
+  find_first_choices(dealt, share, edit choices)
   var suitors = with_a_choice(choices)
   suitors.remove_all(paired, first: dealt.layout.first_of(share))
   suitors
 }
 
 // Finds the first choice of each sherd that was dealt a join.
-fn choose(dealt: Deal, share: Int, edit choices: [Bid]) {
+fn find_first_choices(dealt: Deal, share: Int, edit choices: [Bid]) {
   proved require 0 <= share < dealt.layout.share_count(),
     choices.size == dealt.layout.size_of(share)
   spec first = dealt.layout.first_of(share)

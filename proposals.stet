@@ -115,7 +115,7 @@ pub fn propose(
     spec (before, were_free, earlier) = (own, free, proposals)
     hopes = take_each_best(edit own, free)
     proof hopes_are_fair(joins, offers, before, own, free, hopes)
-    free = sift(hopes, offers, is_first_round, edit proposals)
+    free = split_by_offer(hopes, offers, is_first_round, edit proposals)
     proof a_pass_loses_nobody(offers, before, own, were_free, hopes, earlier, free, proposals)
   }
 
@@ -171,7 +171,7 @@ spec fn beats(offers: [Bid], hope: Proposal) -> Bool {
   offers.get(hope.to) is some(held) and hope.offer() > held
 }
 
-spec fn are_sifted(
+spec fn are_split_by_offer(
   offers: [Bid],
   hopes: [Proposal],
   earlier: [Proposal],
@@ -195,7 +195,7 @@ spec fn have_different_suitors(hopes: [Proposal]) -> Bool {
 }
 
 // Adds the hopes that beat an offer to `proposals`, and returns the suitors of the others.
-inline fn sift(
+inline fn split_by_offer(
   hopes: [Proposal],
   offers: [Bid],
   is_first_round: Bool,
@@ -208,7 +208,7 @@ inline fn sift(
       and (beats(offers, hope) or not is_first_round)
   }
 
-  claim are_sifted(offers, hopes, old proposals, result, proposals)
+  claim are_split_by_offer(offers, hopes, old proposals, result, proposals)
 
   var free = List<Sherd>()
   proposals.reserve(hopes.size)
@@ -410,7 +410,7 @@ proof fn a_pass_loses_nobody(
     are_the_free(before, offers, were_free),
     are_the_pending(before, offers, earlier)
   require have_moved_on(before, after, were_free, hopes),
-    are_sifted(offers, hopes, earlier, free, proposals)
+    are_split_by_offer(offers, hopes, earlier, free, proposals)
   require every hope in hopes {
     before.arcs.has(Arc { a: hope.from, b: hope.to, score: hope.score }) and hope.to < offers.size
   }

@@ -15,45 +15,45 @@ spec fn all_stand_for(edges: Edges, numbered: [Join], joins: [EdgeJoin]) -> Bool
     and every i in 0..joins.size { stands_for(edges, numbered[i], joins[i]) }
 }
 
-// Whether `open` stands for just the candidates that are free of glue.
-spec fn are_the_open(
+// Whether `eligible` stands for just the candidates that are free of glue.
+spec fn are_the_eligible(
   edges: Edges,
   candidates: [EdgeJoin],
   glued: [EdgeJoin],
-  open: [Join],
+  eligible: [Join],
 ) -> Bool {
-  (every numbered in open {
+  (every numbered in eligible {
     any join in candidates { stands_for(edges, numbered, join) and is_free(join, glued) }
   })
     and every join in candidates {
       if is_free(join, glued) {
-        any numbered in open { stands_for(edges, numbered, join) }
+        any numbered in eligible { stands_for(edges, numbered, join) }
       }
     }
 }
 
-proof fn the_open_are_left(
+proof fn the_eligible_are_left(
   edges: Edges,
   candidates: [EdgeJoin],
   glued: [EdgeJoin],
   used: SherdSet,
   minimum: Score,
   all: [Join],
-  open: [Join],
+  eligible: [Join],
 ) {
   require all_stand_for(edges, all, candidates), marks(used, edges, glued)
   require every join: Join {
-    open.has(join)
+    eligible.has(join)
       == (all.has(join)
         and join.score >= minimum
         and not used.contains(join.a)
         and not used.contains(join.b))
   }
 
-  claim are_the_open(edges, reaching(candidates, minimum), glued, open)
+  claim are_the_eligible(edges, reaching(candidates, minimum), glued, eligible)
 
   prove every i, join in candidates {
-    open.has(all[i]) == (join.score >= minimum and is_free(join, glued))
+    eligible.has(all[i]) == (join.score >= minimum and is_free(join, glued))
   }
 }
 
@@ -61,11 +61,11 @@ proof fn the_pairs_make_a_choice(
   edges: Edges,
   candidates: [EdgeJoin],
   glued: [EdgeJoin],
-  open: [Join],
+  eligible: [Join],
   pairs: [Join],
   chosen: [EdgeJoin],
 ) {
-  require are_the_open(edges, candidates, glued, open), is_greedy(pairs, open)
+  require are_the_eligible(edges, candidates, glued, eligible), is_greedy(pairs, eligible)
   require every pair in pairs { pair.a < pair.b }
   require all_stand_for(edges, pairs, chosen)
 
@@ -74,7 +74,7 @@ proof fn the_pairs_make_a_choice(
   prove every join in candidates {
     if is_free(join, glued) { is_taken_or_beaten(upright(join), chosen) }
   } by {
-    if open.first_where(numbered => stands_for(edges, numbered, join)) is some(numbered) {
+    if eligible.first_where(numbered => stands_for(edges, numbered, join)) is some(numbered) {
       a_loser_loses_by_its_ends_too(edges, pairs, chosen, numbered, join)
     }
   }
