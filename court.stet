@@ -10,7 +10,7 @@ must only panic explicitly
 import parallel
 import ./candidates { Candidates }
 import ./courtship { Aim, Start, have_arrived, holds, is_free, offer_for }
-import ./pairing { are_open, is_settled, only_adds_pairs }
+import ./offer_terms { are_open, is_settled, only_adds_pairs }
 import ./proposals { Proposal, are_the_free, are_the_pending, covers, is_pending, plays_fair }
 import ./ranking { Bid, Join, Sherd, no_bid, nobody, other_of }
 import ./shares { Layout, Outbox, has_no_repeats, inbox }

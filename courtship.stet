@@ -1,5 +1,5 @@
 // Why the suitor algorithm ends with mutual offers, and the greedy method's pairs.
-import ./pairing { are_open, is_settled, only_adds_pairs }
+import ./offer_terms { are_open, is_settled, only_adds_pairs }
 import ./ranking {
   Bid, Join, Sherd, bid, join_of, lists, no_bid, nobody, other_of, score_of, turned_around,
 }
@@ -81,7 +81,7 @@ pub proof fn the_offers_end_as_greedy_pairs(start: Start, aims: [Aim], offers: [
 
   prove every sherd: Sherd {
     if sherd < offers.size and offers[sherd] != start.offers[sherd] {
-      start.offers[sherd] == no_bid and pairing.is_paired_by(start.joins, offers, sherd)
+      start.offers[sherd] == no_bid and offer_terms.is_paired_by(start.joins, offers, sherd)
     }
   } by {
     an_offer_is_returned(start, aims, offers, sherd)
@@ -113,7 +113,7 @@ proof fn a_better_bid_has_a_better_place(sherd: Sherd, worse: Bid, better: Bid) 
 proof fn an_offer_is_returned(start: Start, aims: [Aim], offers: [Bid], sherd: Sherd) {
   require is_over(start, aims, offers), sherd < offers.size, offers[sherd] != start.offers[sherd]
   decreases place_of(sherd, offers[sherd])
-  claim start.offers[sherd] == no_bid and pairing.is_paired_by(start.joins, offers, sherd)
+  claim start.offers[sherd] == no_bid and offer_terms.is_paired_by(start.joins, offers, sherd)
 
   offer = offers[sherd]
   suitor = other_of(offer)

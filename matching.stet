@@ -1,7 +1,7 @@
 // The matcher's answer.
 import parallel
 import ./greedy_rule { is_greedy, is_taken_or_beaten }
-import ./pairing
+import ./offer_terms
 import ./ranking {
   Arc, Bid, Join, Score, Sherd, SherdCount, join_of, no_bid, nobody, other_of, reaching, score_of,
 }
@@ -193,7 +193,7 @@ pub proof fn no_sherd_has_two_partners(matching: Matching, x: Int, y: Int, other
 proof fn final_offers_are_greedy(joins: [Join], offers: [Bid]) {
   require offers.size <= nobody,
     ranking.are_sensible(offers.size, joins),
-    pairing.are_final(joins, offers)
+    offer_terms.are_final(joins, offers)
 
   spec pairs = pairs_led_by(offers, 0, offers.size)
 
@@ -210,7 +210,7 @@ proof fn final_offers_are_greedy(joins: [Join], offers: [Bid]) {
 proof fn an_offer_beats_worse_joins(joins: [Join], offers: [Bid], join: Join, arc: Arc) {
   require offers.size <= nobody,
     ranking.are_sensible(offers.size, joins),
-    pairing.are_final(joins, offers)
+    offer_terms.are_final(joins, offers)
   require ranking.is_sensible(offers.size, arc), arc == join or arc == ranking.turned_around(join)
 
   spec pairs = pairs_led_by(offers, 0, offers.size)

@@ -9,7 +9,7 @@ must only panic explicitly
 
 import parallel
 import ./dealing { Deal }
-import ./pairing { are_open, mirrors, only_adds_pairs }
+import ./offer_terms { are_open, mirrors, only_adds_pairs }
 import ./ranking { Bid, Join, Sherd, bid, join_of, lists, no_bid, other_of, score_of }
 import ./shares { Layout, Outbox, inbox }
 import ./sherd_set { SherdSet }
@@ -488,7 +488,7 @@ proof fn winners_are_paired(joins: [Join], before: [Bid], after: [Bid]) {
 
   prove every sherd: Sherd {
     if sherd < after.size and wins(joins, sherd) {
-      before[sherd] == no_bid and pairing.is_paired_by(joins, after, sherd)
+      before[sherd] == no_bid and offer_terms.is_paired_by(joins, after, sherd)
     }
   } by {
     a_winner_is_paired(joins, sherd)

@@ -15,7 +15,7 @@ import ./candidates { Candidates }
 import ./court
 import ./dealing { Deal }
 import ./opening
-import ./pairing { are_open, is_paired_by, is_settled, mirrors, only_adds_pairs }
+import ./offer_terms { are_open, is_paired_by, is_settled, mirrors, only_adds_pairs }
 import ./proposals { prefetch_distance }
 import ./ranking {
   Arc, Bid, Join, Score, Sherd, are_sensible, bid, join_of, lists, no_bid, reaching, turned_around,
@@ -39,7 +39,7 @@ pub fn final_offers(
 ) -> List<Bid> fails tiers.Senseless {
   claim succeeds == are_sensible(layout.sherd_count, joins)
   claim if succeeds { result.size == layout.sherd_count }
-  claim if succeeds { pairing.are_final(reaching(joins, minimum), result) }
+  claim if succeeds { offer_terms.are_final(reaching(joins, minimum), result) }
 
   // A bad list is refused before any memory is set aside for the sherds.
   var planner = tiers.Planner.new(layout.sherd_count, joins, least_tier, minimum)

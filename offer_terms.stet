@@ -1,4 +1,4 @@
-// The terms in which the matcher's parts claim what they do to the sherds' offers.
+// Terms for proofs, in which the matcher's parts claim what they do to the sherds' offers.
 import ./ranking { Bid, Join, Sherd, bid, join_of, lists, no_bid, nobody, other_of, score_of }
 import ./sherd_set { SherdSet }
 
