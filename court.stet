@@ -10,10 +10,11 @@ must only panic explicitly
 import parallel
 import ./candidates { Candidates }
 import ./courtship { Aim, Start, have_arrived, holds, is_free, offer_for }
+import ./mailing { Outbox, has_no_repeats, inbox }
 import ./offer_terms { are_open, is_settled, only_adds_pairs }
 import ./proposals { Proposal, are_the_free, are_the_pending, covers, is_pending, plays_fair }
 import ./ranking { Bid, Join, Sherd, no_bid, nobody, other_of }
-import ./shares { Layout, Outbox, has_no_repeats, inbox }
+import ./shares { Layout }
 
 part proofs/court
 
@@ -151,7 +152,7 @@ fn all_gather(rejections: [Outbox<Sherd>]) -> List<List<Sherd>> {
   claim result.size == rejections.size
     and every share in 0..result.size { result[share] == inbox(rejections, share) }
 
-  parallel.filled_by(rejections.size, share => shares.gather(rejections, share))
+  parallel.filled_by(rejections.size, share => mailing.gather(rejections, share))
 }
 
 spec fn has_proposed(
@@ -323,12 +324,12 @@ fn answer(
   edit own_offers: [Bid],
   aims: ProofOnly<List<Aim>>,
 ) -> Outbox<Sherd> {
-  proved require shares.all_reach(sent, share)
+  proved require mailing.all_reach(sent, share)
   proved require proposals.can_be_received(layout, share, aims, inbox(sent, share), own_offers)
   claim has_answered(layout, share, aims, inbox(sent, share), old own_offers, own_offers, result)
 
   losers =
-    proposals.receive(layout, shares.gather(sent, share), edit own_offers, proof_only(share), aims)
+    proposals.receive(layout, mailing.gather(sent, share), edit own_offers, proof_only(share), aims)
   var outbox = Outbox<Sherd>.new(layout)
   outbox.fill(layout, losers, suitor => suitor)
   outbox

@@ -4,8 +4,9 @@
 must only panic explicitly
 
 import parallel
+import ./mailing { Outbox, inbox }
 import ./ranking { Arc, Join, are_sensible, is_sensible, lists, turned_around }
-import ./shares { Layout, Outbox, inbox }
+import ./shares { Layout }
 import ./sherd_set { SherdSet }
 import ./tiers { Senseless, Tier }
 
@@ -131,16 +132,16 @@ pub fn Deal.still_open(self, share: Int, paired: SherdSet) -> List<Arc> {
 }
 
 inline fn half_open(outboxes: [Outbox<Join>], share: Int, paired: SherdSet) -> List<Join> {
-  proved require shares.all_reach(outboxes, share),
+  proved require mailing.all_reach(outboxes, share),
     are_sensible(paired.room, inbox(outboxes, share))
   claim result == tiers.those_half_open(inbox(outboxes, share), paired)
 
-  var kept = shares.room_for(outboxes, share)
+  var kept = mailing.room_for(outboxes, share)
   for sender in 0..outboxes.size {
     invariant kept == tiers.those_half_open(inbox(outboxes[..sender], share), paired)
 
     // No branch could guess this test, so each join is stored, and only counted if it passes.
-    (batch, next_batch) = shares.batch_and_next(outboxes, share, sender)
+    (batch, next_batch) = mailing.batch_and_next(outboxes, share, sender)
     spec earlier = kept
     var count: Int = kept.size
     kept.grow_by(batch.size, Join { a: 0, b: 0, score: 0 })

@@ -9,9 +9,10 @@ must only panic explicitly
 
 import parallel
 import ./dealing { Deal }
+import ./mailing { Outbox, inbox }
 import ./offer_terms { are_open, mirrors, only_adds_pairs }
 import ./ranking { Bid, Join, Sherd, bid, join_of, lists, no_bid, other_of, score_of }
-import ./shares { Layout, Outbox, inbox }
+import ./shares { Layout }
 import ./sherd_set { SherdSet }
 
 // It needs no score, since a sherd that accepts it has chosen the same join.
@@ -268,7 +269,7 @@ fn find_first_choices(dealt: Deal, share: Int, edit choices: [Bid]) {
     invariant are_raised(old choices, choices, first, inbox(dealt.outboxes[..sender], share))
 
     spec earlier = inbox(dealt.outboxes[..sender], share)
-    (batch, next_batch) = shares.batch_and_next(dealt.outboxes, share, sender)
+    (batch, next_batch) = mailing.batch_and_next(dealt.outboxes, share, sender)
     for i, join in batch {
       invariant are_raised(old choices, choices, first, earlier + batch[..i])
 
@@ -382,7 +383,7 @@ fn accept(
     invariant are_the_winners_so_far(dealt, share, winners, inbox(sent[..sender], share))
 
     spec earlier = inbox(sent[..sender], share)
-    (batch, next_batch) = shares.batch_and_next(sent, share, sender)
+    (batch, next_batch) = mailing.batch_and_next(sent, share, sender)
     for i, proposal in batch {
       invariant are_the_winners_so_far(dealt, share, winners, earlier + batch[..i])
 

@@ -4,10 +4,11 @@ must only panic explicitly
 
 import ./candidates { Candidates, is_next }
 import ./courtship { Aim, is_a_fair_aim, is_current, is_free, is_on_its_way }
+import ./mailing { has_no_repeats }
 import ./ranking {
   Arc, Bid, Join, Sherd, are_sensible, bid, join_of, lists, no_bid, nobody, other_of, score_of,
 }
-import ./shares { Layout, has_no_repeats }
+import ./shares { Layout }
 
 // How many items ahead a loop starts to fetch memory that it will read at random.
 pub const prefetch_distance = 24

@@ -150,7 +150,7 @@ proof fn the_proposals_arrive(
 
   claim is_the_mail(layout, aims, offers, to, inbox(sent, to))
 
-  shares.all_mail_arrives_once(
+  mailing.all_mail_arrives_once(
     layout,
     sent,
     to,
@@ -358,7 +358,7 @@ proof fn the_losers_come_home(
 
   claim are_the_free(all[share], offers, inbox(rejections, share))
 
-  shares.all_mail_arrives_once(
+  mailing.all_mail_arrives_once(
     layout,
     rejections,
     share,
