@@ -8,7 +8,8 @@ import ./mailing { Outbox, inbox }
 import ./ranking { Arc, Join, are_sensible, is_sensible, lists, turned_around }
 import ./shares { Layout }
 import ./sherd_set { SherdSet }
-import ./tiers { Senseless, Tier }
+import ./sieve { Senseless }
+import ./tiers { Tier }
 
 // A dealer takes at least this many joins, unless there are more shares than that makes dealers.
 const least_hand = 1 << 16
@@ -43,7 +44,7 @@ pub fn Deal.first(layout: Layout, joins: [Join], tier: Tier) -> Deal fails Sense
 
   hands = Hands.new(layout, joins.size)
   outboxes = parallel.filled_by(hands.count, dealer => {
-    post(layout, tier.checked_joins(hands.of(joins, dealer), u32(layout.sherd_count)))
+    post(layout, sieve.checked_joins(tier, hands.of(joins, dealer), u32(layout.sherd_count)))
   })
 
   proof hands_add_up(layout, outboxes, hands, joins, join => tier.has(join))
@@ -57,7 +58,7 @@ pub fn Deal.later(layout: Layout, joins: [Join], tier: Tier, paired: SherdSet) -
 
   hands = Hands.new(layout, joins.size)
   outboxes = parallel.filled_by(hands.count, dealer => {
-    post(layout, tier.open_joins(hands.of(joins, dealer), paired))
+    post(layout, sieve.open_joins(tier, hands.of(joins, dealer), paired))
   })
 
   proof hands_add_up(layout, outboxes, hands, joins, join => tier.lets_in(join, paired))
@@ -120,7 +121,7 @@ pub fn Deal.still_open(self, share: Int, paired: SherdSet) -> List<Arc> {
   }
 
   var joins = half_open(@outboxes, share, paired)
-  count = tiers.keep_open(edit joins, paired)
+  count = sieve.keep_open(edit joins, paired)
   prove every join: Join {
     joins[..count].has(join)
       == (inbox(@outboxes, share).has(join)
@@ -134,11 +135,11 @@ pub fn Deal.still_open(self, share: Int, paired: SherdSet) -> List<Arc> {
 inline fn half_open(outboxes: [Outbox<Join>], share: Int, paired: SherdSet) -> List<Join> {
   proved require mailing.all_reach(outboxes, share),
     are_sensible(paired.room, inbox(outboxes, share))
-  claim result == tiers.those_half_open(inbox(outboxes, share), paired)
+  claim result == sieve.those_half_open(inbox(outboxes, share), paired)
 
   var kept = mailing.room_for(outboxes, share)
   for sender in 0..outboxes.size {
-    invariant kept == tiers.those_half_open(inbox(outboxes[..sender], share), paired)
+    invariant kept == sieve.those_half_open(inbox(outboxes[..sender], share), paired)
 
     // No branch could guess this test, so each join is stored, and only counted if it passes.
     (batch, next_batch) = mailing.batch_and_next(outboxes, share, sender)
@@ -146,7 +147,7 @@ inline fn half_open(outboxes: [Outbox<Join>], share: Int, paired: SherdSet) -> L
     var count: Int = kept.size
     kept.grow_by(batch.size, Join { a: 0, b: 0, score: 0 })
     for i, join in batch {
-      invariant kept[..count] == earlier + tiers.those_half_open(batch[..i], paired)
+      invariant kept[..count] == earlier + sieve.those_half_open(batch[..i], paired)
 
       next_batch.prefetch(i)
       kept[count] = join

@@ -1,6 +1,7 @@
 // Collections for the tests to match.
 import random
 import ./ranking { Join, Score }
+import ./sherd_set { SherdSet }
 
 pub fn join(a: Int, b: Int, score: Int) -> Join { Join { a: u32(a), b: u32(b), score: u32(score) } }
 
@@ -24,4 +25,9 @@ pub fn random_graph(edit rng: random.Rng, most_sherds: Int) -> Graph {
 pub fn random_minimum(edit rng: random.Rng, scores: [Score]) -> Score {
   if scores.is_empty() or rng.chance(0.1) { return [Score(0), 0xffff_ffff][rng.below(2)] }
   u32((Int(scores[rng.below(scores.size)]) + rng.between(-1, 1)).clamp(0, 0xffff_ffff))
+}
+
+// Marks up to a quarter of the sherds as paired.
+pub fn pair_some(edit rng: random.Rng, sherd_count: Int, edit paired: SherdSet) {
+  for _ in 0..sherd_count / 4 { paired.add(u32(rng.below(sherd_count))) }
 }

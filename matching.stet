@@ -6,8 +6,8 @@ import ./ranking {
   Arc, Bid, Join, Score, Sherd, SherdCount, join_of, no_bid, nobody, other_of, reaching, score_of,
 }
 import ./shares { Layout }
+import ./sieve { Senseless }
 import ./suitor
-import ./tiers { Senseless }
 
 // Says which sherd is paired with which.
 pub type Matching { offers: List<Bid> } where offers.size <= nobody

@@ -22,6 +22,7 @@ import ./ranking {
 }
 import ./shares { Layout }
 import ./sherd_set { SherdSet }
+import ./sieve { Senseless }
 import ./tiers { Tier, level_of }
 
 // A round has a fixed cost, and a chain of displacements moves only one link in each. Millions of
@@ -36,7 +37,7 @@ pub fn final_offers(
   solo_limit: Size = default_solo_limit,
   least_tier: Size = tiers.default_least_tier,
   minimum: Score = 0,
-) -> List<Bid> fails tiers.Senseless {
+) -> List<Bid> fails Senseless {
   claim succeeds == are_sensible(layout.sherd_count, joins)
   claim if succeeds { result.size == layout.sherd_count }
   claim if succeeds { offer_terms.are_final(reaching(joins, minimum), result) }

@@ -1,9 +1,5 @@
 import random
-import ./graphs { random_graph }
-
-fn pair_some(edit rng: random.Rng, sherd_count: Int, edit paired: SherdSet) {
-  for _ in 0..sherd_count / 4 { paired.add(u32(rng.below(sherd_count))) }
-}
+import ./graphs { pair_some, random_graph }
 
 test "the tiers cover every level once, from the best down" (seed: Int) {
   var rng = random.new(seed)
@@ -48,32 +44,6 @@ test "a tier that closes no later join is followed by a larger one" {
   _ = planner.first()
   while planner.next(SherdSet.new(101)) is not none { count += 1 }
   expect 4 < count <= 1 + most_tiers / 4
-}
-
-test "a tier lets in just its open joins, from a list of several blocks" (seed: Int) {
-  var rng = random.new(seed)
-  joins = List.filled_by(rng.below(3 * block_size), _ => {
-    Join {
-      a: u32(2 * rng.below(20)),
-      b: u32(2 * rng.below(20) + 1),
-      score: u32([0, 1, 0xffff_ffff][rng.below(3)]),
-    }
-  })
-
-  var planner = Planner.new(40, joins, least_tier: joins.size / 4), paired = SherdSet.new(40)
-  first = planner.first()
-  expect first.checked_joins(joins, 40) == joins.filter(join => level_of(join) >= first.lowest)
-
-  while planner.next(paired) is some(tier) {
-    pair_some(edit rng, 40, edit paired)
-    expected = joins.filter(join => {
-      tier.lowest <= level_of(join) <= tier.highest
-        and not paired.has(join.a)
-        and not paired.has(join.b)
-    })
-
-    expect tier.open_joins(joins, paired) == expected
-  }
 }
 
 test "a tier has the levels from its lowest to its highest" {
