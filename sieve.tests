@@ -1,6 +1,7 @@
 import random
 import ./graphs { pair_some }
-import ./tiers { Planner, level_of }
+import ./planning { Planner }
+import ./tiers { level_of }
 
 test "a tier lets in just its open joins, from a list of several blocks" (seed: Int) {
   var rng = random.new(seed)

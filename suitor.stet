@@ -16,6 +16,7 @@ import ./court
 import ./dealing { Deal }
 import ./opening
 import ./offer_terms { are_open, is_paired_by, is_settled, mirrors, only_adds_pairs }
+import ./planning { Planner, default_least_tier }
 import ./proposals { prefetch_distance }
 import ./ranking {
   Arc, Bid, Join, Score, Sherd, are_sensible, bid, join_of, lists, no_bid, reaching, turned_around,
@@ -35,7 +36,7 @@ pub fn final_offers(
   layout: Layout,
   joins: [Join],
   solo_limit: Size = default_solo_limit,
-  least_tier: Size = tiers.default_least_tier,
+  least_tier: Size = default_least_tier,
   minimum: Score = 0,
 ) -> List<Bid> fails Senseless {
   claim succeeds == are_sensible(layout.sherd_count, joins)
@@ -43,7 +44,7 @@ pub fn final_offers(
   claim if succeeds { offer_terms.are_final(reaching(joins, minimum), result) }
 
   // A bad list is refused before any memory is set aside for the sherds.
-  var planner = tiers.Planner.new(layout.sherd_count, joins, least_tier, minimum)
+  var planner = Planner.new(layout.sherd_count, joins, least_tier, minimum)
   var tier = planner.first()
   var dealt = Deal.first(layout, joins, tier)
 

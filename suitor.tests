@@ -31,7 +31,7 @@ test "any timing gives the greedy method's pairs" (seed: Int) {
   graph = random_graph(edit rng, 40)
   layout = Layout { sherd_count: graph.sherd_count, share_bits: rng.below(5) }
 
-  var planner = tiers.Planner.new(graph.sherd_count, graph.joins, least_tier: each(0, 1000))
+  var planner = Planner.new(graph.sherd_count, graph.joins, least_tier: each(0, 1000))
   has_opening = each(true, false)
   var dealt = Deal.first(layout, graph.joins, planner.first())
   var offers = no_offers(graph.sherd_count), paired = SherdSet.new(graph.sherd_count)
