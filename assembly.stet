@@ -5,6 +5,7 @@ part proofs/assembly
 must only panic explicitly
 
 import parallel
+import ./assembly_refusals { Refusal }
 import ./assembly_rule { all_alone, are_together, kept_from, set_aside_from, with_joins }
 import ./choice_rule { chosen_from, is_free, is_offered }
 import ./choosing
@@ -14,7 +15,6 @@ import ./ends {
 }
 import ./forest { Forest, Decided }
 import ./ranking { Score, Sherd }
-import ./refusals { Refusal }
 import ./vessels { Vessels }
 
 // Says which joins were kept, and which vessels they make. Each join has its lower end as `a`.
@@ -62,8 +62,11 @@ pub fn build(
   limit: Limit,
   minimum: Score,
 ) -> Assembly fails Refusal {
-  claim succeeds == refusals.are_acceptable(edge_counts, candidates, glued)
-  claim if fails Refusal(refusal) { refusals.is_due(refusal, edge_counts, candidates, glued) }
+  claim succeeds == assembly_refusals.are_acceptable(edge_counts, candidates, glued)
+  claim if fails Refusal(refusal) {
+    assembly_refusals.is_due(refusal, edge_counts, candidates, glued)
+  }
+
   claim if fails Refusal.bad_glued(at, _) { 0 <= at < glued.size }
   claim if fails Refusal.bad_candidate(at, _) { 0 <= at < candidates.size }
   claim if succeeds { result.sherd_count() == edge_counts.size }
@@ -76,8 +79,8 @@ pub fn build(
   claim if succeeds { result.has_no_weak_candidate(glued, minimum) }
 
   edges = Edges.of(edge_counts) else fail :too_large
-  glued_edges = refusals.glued_edges(edges, glued)
-  refusals.check_candidates(edges, candidates)
+  glued_edges = assembly_refusals.glued_edges(edges, glued)
+  assembly_refusals.check_candidates(edges, candidates)
   chosen = choosing.choose(edges, candidates, glued_edges, proof_only(glued), minimum)
 
   // A caller's shorter search needs this step.

@@ -5,6 +5,7 @@ part proofs/choosing
 must only panic explicitly
 
 import parallel
+import ./assembly_refusals { marks }
 import ./choice_rule {
   chosen_from, is_best_first, is_choice, is_free, is_offered, is_taken_or_beaten,
 }
@@ -13,7 +14,6 @@ import ./ends { EdgeJoin, are_apart, are_sensible, is_known, reaching, share_an_
 import ./greedy_rule { is_greedy }
 import ./matching
 import ./ranking { Join, Score }
-import ./refusals { marks }
 import ./sherd_set { SherdSet }
 
 // Returns the candidates that the greedy method takes from those that reach the minimum, once the

@@ -1,12 +1,12 @@
 import random
+import ./assembly_refusals
 import ./finds { joins, random_find }
 import ./reference/plain_assembly
-import ./refusals
 
 fn chosen(edge_counts: [u8], candidates: [EdgeJoin], glued: [EdgeJoin]) -> List<EdgeJoin> {
   edges = Edges.of(edge_counts) else panic("refused")
-  refusals.check_candidates(edges, candidates)
-  choose(edges, candidates, refusals.glued_edges(edges, glued), proof_only(glued))
+  assembly_refusals.check_candidates(edges, candidates)
+  choose(edges, candidates, assembly_refusals.glued_edges(edges, glued), proof_only(glued))
 }
 
 test "a candidate that wants a glued edge doesn't stand in another's way" {

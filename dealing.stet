@@ -5,10 +5,11 @@ must only panic explicitly
 
 import parallel
 import ./mailing { Outbox, inbox }
+import ./pairing_refusals { Senseless }
 import ./ranking { Arc, Join, are_sensible, is_sensible, lists, turned_around }
 import ./shares { Layout }
 import ./sherd_set { SherdSet }
-import ./sieve { Senseless }
+import ./sieve
 import ./tiers { Tier }
 
 // A dealer takes at least this many joins, unless there are more shares than that makes dealers.

@@ -2,11 +2,11 @@
 import parallel
 import ./greedy_rule { is_greedy, is_taken_or_beaten }
 import ./offer_terms
+import ./pairing_refusals { Senseless }
 import ./ranking {
   Arc, Bid, Join, Score, Sherd, SherdCount, join_of, no_bid, nobody, other_of, reaching, score_of,
 }
 import ./shares { Layout }
-import ./sieve { Senseless }
 import ./suitor
 
 // Says which sherd is paired with which.

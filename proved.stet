@@ -1,11 +1,11 @@
 // Laws that compare a call that has a minimum with one that has none. This file is only here for
 // its proofs.
+import ./assembly_refusals
 import ./assembly_rule { all_alone, with_joins }
 import ./choice_rule { chosen_from, is_offered }
 import ./ends
 import ./greedy_rule
 import ./ranking
-import ./refusals
 import ./sherds { Assembly, EdgeJoin, Join, Limit, Matching, Score, SherdCount }
 
 // A minimum takes away the pairs that score less, and changes no other.
@@ -35,7 +35,7 @@ pub fn assemble_both_ways(
   limit: Limit,
   minimum: Score,
 ) -> (Assembly, Assembly) {
-  claim succeeds == refusals.are_acceptable(edge_counts, candidates, glued)
+  claim succeeds == assembly_refusals.are_acceptable(edge_counts, candidates, glued)
   claim if succeeds {
     every join: EdgeJoin {
       result.1.kept.has(join)

@@ -8,14 +8,14 @@ pub module
 
 must only panic explicitly
 
-import parallel
 import ./assembly
+import ./assembly_refusals
 import ./choice_rule { chosen_from }
 import ./ends
 import ./greedy_rule { is_greedy }
 import ./matching
-import ./ranking { is_known, is_sensible, reaching }
-import ./refusals
+import ./pairing_refusals { Senseless }
+import ./ranking { is_sensible, reaching }
 
 // Sherds are numbered from 0.
 pub type Sherd = ranking.Sherd
@@ -32,17 +32,8 @@ pub type Matching = matching.Matching
 // From 0 to 2^32 - 1.
 pub type SherdCount = ranking.SherdCount
 
-// Each case has the position of the first bad join in the caller's list.
-pub type BadJoin = unknown_sherd(Int) | joined_to_itself(Int)
-
-BadJoin is Shown {
-  fn text(self) -> Text {
-    match self {
-      :unknown_sherd(at) => "join {at} names a sherd that isn't in the collection"
-      :joined_to_itself(at) => "join {at} joins a sherd to itself"
-    }
-  }
-}
+// `:unknown_sherd(position)` or `:joined_to_itself(position)`, for the first bad join in the list.
+pub type BadJoin = pairing_refusals.BadJoin
 
 // Pairs the sherds numbered `0..sherd_count`. The pairs are the ones that come from sorting all the
 // joins and taking each one whose sherds are both still free. Joins with equal scores are ranked by
@@ -53,15 +44,7 @@ BadJoin is Shown {
 pub fn pair_up(sherd_count: SherdCount, joins: [Join], minimum: Score = 0) -> Matching
     fails BadJoin {
   claim succeeds == every join in joins { is_sensible(sherd_count, join) }
-  claim if fails BadJoin.unknown_sherd(at) {
-    is_first_bad(sherd_count, joins, at) and not is_known(sherd_count, joins[at])
-  }
-
-  claim if fails BadJoin.joined_to_itself(at) {
-    is_first_bad(sherd_count, joins, at)
-      and is_known(sherd_count, joins[at])
-      and joins[at].a == joins[at].b
-  }
+  claim if fails BadJoin(bad) { pairing_refusals.is_due(bad, sherd_count, joins) }
 
   // A caller's guards can use only claims that are quick to prove. So these three stand alone, as
   // do the claims that they rest on.
@@ -77,27 +60,10 @@ pub fn pair_up(sherd_count: SherdCount, joins: [Join], minimum: Score = 0) -> Ma
   claim never panics
   claim terminates
 
-  matching.find(sherd_count, joins, minimum) catch _ {
-    check_joins(sherd_count, joins)
-    never
+  // The matcher checks the joins as it goes, but only tells that one is bad, and not which.
+  matching.find(sherd_count, joins, minimum) catch Senseless(_) {
+    fail pairing_refusals.first_bad_join(sherd_count, joins)
   }
-}
-
-// Fails with the first bad join.
-fn check_joins(sherd_count: SherdCount, joins: [Join]) fails BadJoin {
-  claim if fails BadJoin.unknown_sherd(at) { 0 <= at < joins.size }
-  claim if fails BadJoin.joined_to_itself(at) { 0 <= at < joins.size }
-
-  at = parallel.find_where(joins, join => max(join.a, join.b) >= sherd_count or join.a == join.b)
-    else return
-  if max(joins[at].a, joins[at].b) >= sherd_count { fail :unknown_sherd(at) }
-  fail :joined_to_itself(at)
-}
-
-spec fn is_first_bad(sherd_count: Int, joins: [Join], at: Int) -> Bool {
-  0 <= at < joins.size
-    and not is_sensible(sherd_count, joins[at])
-    and every join in joins[..at] { is_sensible(sherd_count, join) }
 }
 
 // `End { sherd, edge }` is one of a sherd's broken edges, which are numbered from 0. Ends are
@@ -114,11 +80,11 @@ pub type Limit = ends.Limit
 pub type Assembly = assembly.Assembly
 
 // `:too_large`, `:bad_glued(position, flaw)` or `:bad_candidate(position, flaw)`.
-pub type Refusal = refusals.Refusal
+pub type Refusal = assembly_refusals.Refusal
 
 // The first that applies of `:unknown_sherd`, `:joined_to_itself`, `:unknown_edge` and
 // `:already_glued`.
-pub type Flaw = refusals.Flaw
+pub type Flaw = assembly_refusals.Flaw
 
 // Assembles vessels from sherds that have these counts of broken edges.
 //
@@ -136,8 +102,10 @@ pub fn assemble(
   limit: Limit,
   minimum: Score = 0,
 ) -> Assembly fails Refusal {
-  claim succeeds == refusals.are_acceptable(edge_counts, candidates, glued)
-  claim if fails Refusal(refusal) { refusals.is_due(refusal, edge_counts, candidates, glued) }
+  claim succeeds == assembly_refusals.are_acceptable(edge_counts, candidates, glued)
+  claim if fails Refusal(refusal) {
+    assembly_refusals.is_due(refusal, edge_counts, candidates, glued)
+  }
 
   // As with `pair_up`, these stand alone so that a caller's guards can use them.
   claim if succeeds { result.sherd_count() == edge_counts.size }

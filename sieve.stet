@@ -4,6 +4,7 @@
 must only panic explicitly
 
 import masks
+import ./pairing_refusals { Senseless, is_senseless }
 import ./ranking { Join, are_sensible }
 import ./sherd_set { SherdSet }
 import ./tiers { Tier }
@@ -70,14 +71,8 @@ proof fn the_next_member(tier: Tier, group: [Join], from: Int, next: Int) {
   prove tier.members(group[from..next]).size == 0
 }
 
-// Some join names a sherd that isn't in the collection, or the same sherd twice.
-pub data Senseless {}
-
-inline fn is_senseless(join: Join, sherd_count: u32) -> Bool {
-  (max(join.a, join.b) >= sherd_count) | (join.a == join.b)
-}
-
-// Returns the joins of the first tier. It checks all of the joins as it goes, which saves a pass.
+// Returns the joins of the first tier. It checks all of the joins as it goes, whatever they score,
+// which saves a pass.
 pub simd fn checked_joins(tier: Tier, joins: [Join], sherd_count: u32) -> List<Join>
     fails Senseless {
   claim succeeds == are_sensible(sherd_count, joins)

@@ -16,6 +16,7 @@ import ./court
 import ./dealing { Deal }
 import ./opening
 import ./offer_terms { are_open, is_paired_by, is_settled, mirrors, only_adds_pairs }
+import ./pairing_refusals { Senseless }
 import ./planning { Planner, default_least_tier }
 import ./proposals { prefetch_distance }
 import ./ranking {
@@ -23,7 +24,6 @@ import ./ranking {
 }
 import ./shares { Layout }
 import ./sherd_set { SherdSet }
-import ./sieve { Senseless }
 import ./tiers { Tier, level_of }
 
 // A round has a fixed cost, and a chain of displacements moves only one link in each. Millions of

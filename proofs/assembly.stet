@@ -2,7 +2,7 @@
 part of assembly
 
 spec fn can_be_used(edge_counts: [u8], chosen: [EdgeJoin], glued: [EdgeJoin]) -> Bool {
-  refusals.can_be_glued(edge_counts, glued)
+  assembly_refusals.can_be_glued(edge_counts, glued)
     and are_sensible(edge_counts, chosen)
     and are_apart(chosen)
     and choice_rule.is_best_first(chosen)
@@ -15,7 +15,7 @@ proof fn a_choice_can_be_used(
   candidates: [EdgeJoin],
   glued: [EdgeJoin],
 ) {
-  require refusals.can_be_glued(edge_counts, glued), are_sensible(edge_counts, candidates)
+  require assembly_refusals.can_be_glued(edge_counts, glued), are_sensible(edge_counts, candidates)
   require choice_rule.is_choice(chosen, candidates, glued), choice_rule.is_best_first(chosen)
 
   claim can_be_used(edge_counts, chosen, glued)
