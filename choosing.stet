@@ -23,7 +23,7 @@ pub fn choose(
   candidates: [EdgeJoin],
   used: SherdSet,
   glued: ProofOnly<List<EdgeJoin>>,
-  minimum: Score = 0,
+  minimum: Score,
 ) -> List<EdgeJoin> {
   proved require are_sensible(edges.counts, candidates), marks(used, edges, glued)
   spec strong = reaching(candidates, minimum)
@@ -55,11 +55,15 @@ fn pair_edges(edges: Edges, take eligible: List<Join>) -> List<Join> {
   proved require ranking.are_sensible(edges.total, eligible)
   claim is_greedy(result, old eligible) and every pair in result { pair.a < pair.b < edges.total }
 
-  found = matching.find(edges.total, eligible) catch _ { never }
+  // `eligible_joins` has dropped the weak candidates, and the bad ones were refused before that.
+  found = matching.find(edges.total, eligible, minimum: 0) catch _ { never }
   found.pairs()
 }
 
 // Returns the candidates that reach the minimum and are free of glue, by their edges' numbers.
+//
+// This is where assembling applies the minimum. The list has to be filtered for glue anyway, and
+// dropping the weak candidates too leaves the matcher a shorter one to hold and to pass through.
 fn eligible_joins(
   edges: Edges,
   candidates: [EdgeJoin],

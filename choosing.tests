@@ -6,7 +6,13 @@ import ./reference/plain_assembly
 fn chosen(edge_counts: [u8], candidates: [EdgeJoin], glued: [EdgeJoin]) -> List<EdgeJoin> {
   edges = Edges.of(edge_counts) else panic("refused")
   assembly_refusals.check_candidates(edges, candidates)
-  choose(edges, candidates, assembly_refusals.glued_edges(edges, glued), proof_only(glued))
+  choose(
+    edges,
+    candidates,
+    assembly_refusals.glued_edges(edges, glued),
+    proof_only(glued),
+    minimum: 0,
+  )
 }
 
 test "a candidate that wants a glued edge doesn't stand in another's way" {

@@ -26,14 +26,13 @@ fn is_mutual(offers: [Bid], sherd: Int) -> Bool {
     and score_of(returned) == score_of(offer)
 }
 
-// Runs the matcher, whose final offers are mutual.
-pub fn find(sherd_count: SherdCount, joins: [Join], minimum: Score = 0) -> Matching
-    fails Senseless {
+// Runs the matcher on the joins that reach the minimum. Its final offers are mutual.
+pub fn find(sherd_count: SherdCount, joins: [Join], minimum: Score) -> Matching fails Senseless {
   claim succeeds == ranking.are_sensible(sherd_count, joins)
   claim if succeeds { result.sherd_count() == sherd_count }
   claim if succeeds { is_greedy(result.pairs(), reaching(joins, minimum)) }
 
-  offers = suitor.final_offers(Layout.new(sherd_count), joins, minimum: minimum)
+  offers = suitor.final_offers(Layout.new(sherd_count), joins, minimum)
   proof final_offers_are_greedy(reaching(joins, minimum), offers)
   Matching { offers }
 }

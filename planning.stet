@@ -38,11 +38,13 @@ pub spec fn Planner.levels_left(self) -> Int {
   if @left is some(left) { left.highest + 1 } else { @floor }
 }
 
+// This is where pairing applies the minimum. It becomes the floor, so a weaker join is in no tier,
+// and the caller's list needn't be copied to leave it out.
 pub fn Planner.new(
   sherd_count: SherdCount,
   joins: [Join],
+  minimum: Score,
   least_tier: Size,
-  minimum: Score = 0,
 ) -> Planner {
   claim every join in result.sample { joins.has(join) }
   claim result.floor == lowest_level(minimum) and result.levels_left() == result.floor

@@ -4,7 +4,7 @@ import ./graphs { pair_some, random_graph }
 test "the tiers cover every level once, from the best down" (seed: Int) {
   var rng = random.new(seed)
   graph = random_graph(edit rng, 200)
-  var planner = Planner.new(graph.sherd_count, graph.joins, least_tier: 0)
+  var planner = Planner.new(graph.sherd_count, graph.joins, minimum: 0, least_tier: 0)
   var paired = SherdSet.new(graph.sherd_count), tiers: List<Tier> = [planner.first()]
   while planner.next(paired) is some(tier) {
     tiers.push(tier)
@@ -20,7 +20,8 @@ fn equal_scores() -> List<Join> {
 }
 
 test "equal scores are split into tiers too, but never too many" {
-  var planner = Planner.new(101, equal_scores(), least_tier: 0), paired = SherdSet.new(101)
+  var planner = Planner.new(101, equal_scores(), minimum: 0, least_tier: 0)
+  var paired = SherdSet.new(101)
   var count = 1
   _ = planner.first()
   loop {
@@ -34,13 +35,13 @@ test "equal scores are split into tiers too, but never too many" {
 }
 
 test "no tier is spent on joins below the minimum" {
-  var planner = Planner.new(101, equal_scores(), least_tier: 0, minimum: 8)
+  var planner = Planner.new(101, equal_scores(), minimum: 8, least_tier: 0)
   expect planner.first() == Tier { lowest: 8 << 32, highest: u64.max_value() }
   expect planner.next(SherdSet.new(101)) is none
 }
 
 test "a tier that closes no later join is followed by a larger one" {
-  var planner = Planner.new(101, equal_scores(), least_tier: 0), count = 1
+  var planner = Planner.new(101, equal_scores(), minimum: 0, least_tier: 0), count = 1
   _ = planner.first()
   while planner.next(SherdSet.new(101)) is not none { count += 1 }
   expect 4 < count <= 1 + most_tiers / 4

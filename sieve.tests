@@ -13,7 +13,8 @@ test "a tier lets in just its open joins, from a list of several blocks" (seed: 
     }
   })
 
-  var planner = Planner.new(40, joins, least_tier: joins.size / 4), paired = SherdSet.new(40)
+  var planner = Planner.new(40, joins, minimum: 0, least_tier: joins.size / 4)
+  var paired = SherdSet.new(40)
   first = planner.first()
   expect checked_joins(first, joins, 40) == joins.filter(join => level_of(join) >= first.lowest)
 

@@ -31,20 +31,21 @@ import ./tiers { Tier, level_of }
 const default_solo_limit = 8192
 
 // Returns the offer that each sherd ends up with, from the joins that reach the minimum. It fails
-// if any join makes no sense.
+// if any join makes no sense. Only tests change the last two settings, which never change the
+// answer.
 pub fn final_offers(
   layout: Layout,
   joins: [Join],
+  minimum: Score,
   solo_limit: Size = default_solo_limit,
   least_tier: Size = default_least_tier,
-  minimum: Score = 0,
 ) -> List<Bid> fails Senseless {
   claim succeeds == are_sensible(layout.sherd_count, joins)
   claim if succeeds { result.size == layout.sherd_count }
   claim if succeeds { offer_terms.are_final(reaching(joins, minimum), result) }
 
   // A bad list is refused before any memory is set aside for the sherds.
-  var planner = Planner.new(layout.sherd_count, joins, least_tier, minimum)
+  var planner = Planner.new(layout.sherd_count, joins, minimum, least_tier)
   var tier = planner.first()
   var dealt = Deal.first(layout, joins, tier)
 

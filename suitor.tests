@@ -10,7 +10,13 @@ test "shares of any size, and any number of rounds and tiers, give the greedy me
   var rng = random.new(seed)
   graph = random_graph(edit rng, 60)
   layout = Layout { sherd_count: graph.sherd_count, share_bits: rng.below(7) }
-  offers = final_offers(layout, graph.joins, solo_limit: each(0, 3, 60), least_tier: each(0, 1000))
+  offers = final_offers(
+    layout,
+    graph.joins,
+    minimum: 0,
+    solo_limit: each(0, 3, 60),
+    least_tier: each(0, 1000),
+  )
   expect matching.from_offers(offers).pairs() == greedy.pairs(graph.joins)
 }
 
@@ -19,7 +25,7 @@ test "a minimum gives the greedy method's pairs, wherever it falls among the tie
   graph = random_graph(edit rng, 60)
   layout = Layout { sherd_count: graph.sherd_count, share_bits: rng.below(7) }
   minimum = random_minimum(edit rng, graph.joins.map(join => join.score))
-  offers = final_offers(layout, graph.joins, least_tier: 0, minimum: minimum)
+  offers = final_offers(layout, graph.joins, minimum, least_tier: 0)
   expect matching.from_offers(offers).pairs() == greedy.pairs(graph.joins, minimum)
 }
 
@@ -31,7 +37,7 @@ test "any timing gives the greedy method's pairs" (seed: Int) {
   graph = random_graph(edit rng, 40)
   layout = Layout { sherd_count: graph.sherd_count, share_bits: rng.below(5) }
 
-  var planner = Planner.new(graph.sherd_count, graph.joins, least_tier: each(0, 1000))
+  var planner = Planner.new(graph.sherd_count, graph.joins, minimum: 0, least_tier: each(0, 1000))
   has_opening = each(true, false)
   var dealt = Deal.first(layout, graph.joins, planner.first())
   var offers = no_offers(graph.sherd_count), paired = SherdSet.new(graph.sherd_count)
