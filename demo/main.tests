@@ -1,15 +1,6 @@
-import system { FakeEnv, FakeLog, FakeStdout }
+import ../test/common/commands { run }
 
-fn run_main(args: List<Text>) -> (u8, Text) {
-  var stdout = FakeStdout.new()
-  code = with Env = FakeEnv { arguments: args }, Console = edit stdout, Log = FakeLog.new() {
-    main()
-  }
-
-  (code, stdout.out.utf8_lossy())
-}
-
-test "it reports on a small dig" {
+test "it reports on a small dig" with commands {
   expected = """
     sherds                     100
     candidate joins            400
@@ -21,10 +12,10 @@ test "it reports on a small dig" {
     sherd 2 joins sherd 19, with 99.98% agreement
 
     """
-  expect run_main(["--sherds", "100"]) == (0, expected)
+  expect run(main, ["--sherds", "100"]) == (0, expected)
 }
 
-test "a lone sherd has no joins, and no pairs to show" {
+test "a lone sherd has no joins, and no pairs to show" with commands {
   expected = """
     sherds                       1
     candidate joins              0
@@ -33,14 +24,14 @@ test "a lone sherd has no joins, and no pairs to show" {
     left single                  1
 
     """
-  expect run_main(["--sherds", "1"]) == (0, expected)
+  expect run(main, ["--sherds", "1"]) == (0, expected)
 }
 
-test "a count that's out of range is refused" {
-  expect run_main(["--sherds", "4294967296"]) == (2, "")
+test "a count that's out of range is refused" with commands {
+  expect run(main, ["--sherds", "4294967296"]) == (2, "")
 }
 
-test "given a limit, it assembles the dig instead" {
+test "given a limit, it assembles the dig instead" with commands {
   expected = """
     sherds                     100
     candidate joins            400
@@ -50,10 +41,10 @@ test "given a limit, it assembles the dig instead" {
     joins set aside             18
 
     """
-  expect run_main(["--sherds", "100", "--limit", "48"]) == (0, expected)
+  expect run(main, ["--sherds", "100", "--limit", "48"]) == (0, expected)
 }
 
-test "a limit of 1 sets every chosen join aside" {
+test "a limit of 1 sets every chosen join aside" with commands {
   expected = """
     sherds                  48,000
     candidate joins        192,000
@@ -63,14 +54,15 @@ test "a limit of 1 sets every chosen join aside" {
     joins set aside         88,008
 
     """
-  expect run_main(["--sherds", "48000", "--seed", "1", "--limit", "1"]) == (0, expected)
+  expect run(main, ["--sherds", "48000", "--seed", "1", "--limit", "1"]) == (0, expected)
 }
 
-test "a limit below 1 is refused" {
-  expect run_main(["--sherds", "100", "--limit", each("0", "-1")]) == (2, "")
+test "a limit below 1 is refused" with commands {
+  expect run(main, ["--sherds", "100", "--limit", each("0", "-1")]) == (2, "")
 }
 
-test "given a minimum, it pairs just the candidates that reach it, and still counts them all" {
+test "given a minimum, it pairs just the candidates that reach it, and still counts them all"
+    with commands {
   expected = """
     sherds                  48,000
     candidate joins        192,000
@@ -79,11 +71,11 @@ test "given a minimum, it pairs just the candidates that reach it, and still cou
     left single             12,238
 
     """
-  (code, printed) = run_main(["--sherds", "48000", "--seed", "1", "--minimum", "95"])
+  (code, printed) = run(main, ["--sherds", "48000", "--seed", "1", "--minimum", "95"])
   expect code == 0 and printed.starts_with(expected) and printed.lines().size == 8
 }
 
-test "a minimum applies to assembling too" {
+test "a minimum applies to assembling too" with commands {
   expected = """
     sherds                  48,000
     candidate joins        192,000
@@ -93,21 +85,21 @@ test "a minimum applies to assembling too" {
     joins set aside          1,785
 
     """
-  expect run_main(["--sherds", "48000", "--seed", "1", "--minimum", "95", "--limit", "48"])
+  expect run(main, ["--sherds", "48000", "--seed", "1", "--minimum", "95", "--limit", "48"])
     == (0, expected)
 }
 
-test "a minimum of 0 changes nothing, and one of 100 leaves only perfect joins" {
-  expect run_main(["--sherds", "100", "--minimum", "0"]) == run_main(["--sherds", "100"])
+test "a minimum of 0 changes nothing, and one of 100 leaves only perfect joins" with commands {
+  expect run(main, ["--sherds", "100", "--minimum", "0"]) == run(main, ["--sherds", "100"])
 
   perfect = sherds.pair_up(1000, Dig.new(1000, 1).joins.filter(join => join.score == perfect_score))
-  (code, printed) = run_main(["--sherds", "1000", "--minimum", "100"])
+  (code, printed) = run(main, ["--sherds", "1000", "--minimum", "100"])
   expect code == 0 and perfect.pairs().size > 0
   expect printed.lines()[2].words().last() == "{perfect.pairs().size}"
 }
 
-test "a minimum that isn't a whole percentage is refused" {
+test "a minimum that isn't a whole percentage is refused" with commands {
   minimum = each("101", "-1", "95.5", "95%", "high", "")
-  expect run_main(["--sherds", "100", "--minimum", minimum]) == (2, "")
-  expect run_main(["--sherds", "100", "--limit", "48", "--minimum", minimum]) == (2, "")
+  expect run(main, ["--sherds", "100", "--minimum", minimum]) == (2, "")
+  expect run(main, ["--sherds", "100", "--limit", "48", "--minimum", minimum]) == (2, "")
 }
