@@ -1,7 +1,7 @@
 // Checks random graphs that are large enough for several shares, tiers and rounds, on real threads
 // and with the vector code that `stet test` doesn't use.
 import random
-import ../reference/compare
+import ../reference/compare_pairing
 import ../sherds { Join }
 
 fn main() {
@@ -17,9 +17,10 @@ fn main() {
       Join { a: u32(a), b: u32(b), score: u32(lowest + rng.below(score_count)) }
     })
 
-    compare.Expected.new(sherd_count, joins).check("graph {round}")
+    compare_pairing.Expected.new(sherd_count, joins).check("graph {round}")
     if joins.first() is some(first) {
-      compare.Expected.new(sherd_count, joins, minimum: first.score).check("  with a minimum")
+      compare_pairing.Expected.new(sherd_count, joins, minimum: first.score)
+        .check("  with a minimum")
     }
   }
 }

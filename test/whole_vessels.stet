@@ -2,53 +2,25 @@
 import cores
 import random
 import ../dig { Dig }
-import ../reference/compare_assembly
-import ../reference/plain_assembly
-import ../sherds { Assembly, EdgeJoin, End, Limit, Refusal, Score }
+import ../reference/compare_assembly { Collection, Expected }
+import ../sherds { EdgeJoin, End, Refusal }
 
 const sherd_count = 10_000_000
 
-// This catches work that has blown up. test/speed.stet has a close limit.
-const time_limit = 60s
-
-type Verdict = too_slow | wrong_refusal
-
-data Collection {
-  edge_counts: List<u8>,
-  candidates: List<EdgeJoin>,
-  glued: List<EdgeJoin>,
-  minimum: Score = 0,
-}
+type Verdict = wrong_refusal
 
 fn main() {
   check_refusals()
-  check("a falling chain", falling_chain(), limit: sherd_count - 5, threads: [cores.count()])
-  check("a dig", partly_glued_dig(sherd_count), limit: 48, threads: [cores.count()])
-
-  strong = Collection { ..tied_dig(), minimum: 10 }
-  check("a dig with ties and a minimum", strong, limit: 48, threads: [cores.count()])
+  Expected.new(falling_chain(), limit: sherd_count - 5).check("a falling chain")
+  Expected.new(partly_glued_dig(sherd_count), limit: 48).check("a dig")
+  Expected.new(tied_dig(), limit: 48, minimum: 10).check("a dig with ties and a minimum")
 
   // The limit on threads can only be lowered, so this comes last, and the counts go down.
-  check("a dig with ties", tied_dig(), limit: 20, threads: [cores.count(), 3, 2, 1])
-}
-
-fn check(title: Str, given: Collection, limit: Limit, threads: [Int]) {
-  expected = plain_assembly.assemble(
-    given.edge_counts.size, given.candidates, given.glued, limit, given.minimum,
-  )
-  for count in threads {
-    cores.at_most(count)
-    start = Clock.monotonic()
-    found = given.assemble(limit)
-    took = Clock.monotonic() - start
-    Console.print("{title}, on {cores.count()} threads: {found.vessel_count()} vessels in {took}")
-    compare_assembly.check(found, given.edge_counts, expected)
-    if took > time_limit { fail Verdict.too_slow }
+  tied = Expected.new(tied_dig(), limit: 20)
+  for threads in [cores.count(), 3, 2, 1] {
+    cores.at_most(threads)
+    tied.check("a dig with ties, on {cores.count()} threads")
   }
-}
-
-fn Collection.assemble(self, limit: Limit) -> Assembly {
-  sherds.assemble(@edge_counts, @candidates, @glued, limit, @minimum)
 }
 
 // A conservator has confirmed some of the real joins.
@@ -103,6 +75,9 @@ fn check_refusals() {
 }
 
 fn refusal(given: Collection) -> Refusal? {
-  _ = given.assemble(limit: 48) catch refused { return refused }
+  _ = sherds.assemble(given.edge_counts, given.candidates, given.glued, limit: 48) catch refused {
+    return refused
+  }
+
   none
 }

@@ -1,4 +1,4 @@
-// What the scripts in test/ use to time the matcher and check its answer.
+// Times `pair_up`, and checks its answer against the greedy method's.
 import ../sherds { Join, Matching, Score, SherdCount }
 import ./greedy
 
