@@ -1,14 +1,13 @@
 // Matches ten million sherds on real threads, and compares every pair with the greedy method's.
 import cores
-import ../dig { Dig, perfect_score }
+import ../dig { Dig }
 import ../reference/compare_pairing
-
-const sherd_count = 10_000_000
+import ./common/digs { full_size, high_minimum }
 
 fn main() {
-  dig = Dig.new(sherd_count, 1)
-  expected = compare_pairing.Expected.new(sherd_count, dig.joins)
-  strong = compare_pairing.Expected.new(sherd_count, dig.joins, minimum: perfect_score / 100 * 95)
+  dig = Dig.new(full_size, 1)
+  expected = compare_pairing.Expected.new(full_size, dig.joins)
+  strong = compare_pairing.Expected.new(full_size, dig.joins, high_minimum)
 
   // The limit can only be lowered, so the counts go down.
   for threads in [cores.count(), 3, 2, 1] {

@@ -2,11 +2,10 @@
 // full_size.stet.
 import ../bench/loads { Load }
 import ../reference/compare_pairing
-
-const sherd_count = 10_000_000
+import ./common/digs { full_size }
 
 fn main() {
   for load in [Load.percent, Load.local] {
-    compare_pairing.Expected.new(sherd_count, load.joins(sherd_count)).check(load.name)
+    compare_pairing.Expected.new(full_size, load.joins(full_size)).check(load.name)
   }
 }

@@ -5,10 +5,9 @@ import parallel
 import random
 import ../bench/loads { Load }
 import ../bench/shapes { Shape }
-import ../dig { Dig, perfect_score }
+import ../dig { Dig }
 import ../sherds { Join }
-
-const sherd_count = 10_000_000
+import ./common/digs { full_size, high_minimum, pot_size }
 
 // The other scripts run beside this one, so a slow layout is tried again until they've finished.
 const patience = 150s
@@ -39,31 +38,30 @@ fn main() {
   cores.at_most(4)
   var sort_time = min(time_a_sort(), time_a_sort())
   for shape in Shape.all {
-    check_pairing(shape.name, shape.joins(sherd_count), shape_limit(shape), edit sort_time)
+    check_pairing(shape.name, shape.joins(full_size), shape_limit(shape), edit sort_time)
   }
 
   for load in Load.all {
-    check_pairing(load.name, load.joins(sherd_count), load_limit(load), edit sort_time)
+    check_pairing(load.name, load.joins(full_size), load_limit(load), edit sort_time)
   }
 
-  dig = Dig.new(sherd_count, 1)
+  dig = Dig.new(full_size, 1)
   (edge_counts, candidates) = (dig.edge_counts(), dig.edge_joins())
   check("vessels", assembly_limit, edit sort_time, () => {
-    _ = sherds.assemble(edge_counts, candidates, [], limit: 48)
+    _ = sherds.assemble(edge_counts, candidates, [], pot_size)
   })
 
-  minimum = perfect_score / 100 * 95
   check("pairs with a minimum", load_limit(:fine), edit sort_time, () => {
-    _ = sherds.pair_up(sherd_count, dig.joins, minimum).pairs()
+    _ = sherds.pair_up(full_size, dig.joins, high_minimum).pairs()
   })
 
   check("vessels with a minimum", assembly_limit, edit sort_time, () => {
-    _ = sherds.assemble(edge_counts, candidates, [], limit: 48, minimum: minimum)
+    _ = sherds.assemble(edge_counts, candidates, [], pot_size, high_minimum)
   })
 }
 
 fn check_pairing(name: Str, joins: [Join], limit: Int, edit sort_time: Duration) {
-  check(name, limit, edit sort_time, () => { _ = sherds.pair_up(sherd_count, joins).pairs() })
+  check(name, limit, edit sort_time, () => { _ = sherds.pair_up(full_size, joins).pairs() })
 }
 
 // `sort_time` is the best so far, so that one sort in a busy moment can't excuse a slow layout.
@@ -83,7 +81,7 @@ fn check<E>(name: Str, limit: Int, edit sort_time: Duration, work: fn() fails E)
 }
 
 fn time_a_sort() -> Duration {
-  var rng = random.new(1), numbers = List.filled_by(sherd_count, _ => rng.next())
+  var rng = random.new(1), numbers = List.filled_by(full_size, _ => rng.next())
   start = Clock.monotonic()
   parallel.sort_with(edit numbers, (x, y) => x < y)
   Clock.monotonic() - start
