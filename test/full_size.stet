@@ -1,18 +1,24 @@
-// Matches ten million sherds on real threads, and compares every pair with the greedy method's.
+// Matches the benchmark's loads of ten million sherds on real threads, and compares every pair with
+// the greedy method's.
 import cores
-import ../dig { Dig }
-import ../reference/compare_pairing
+import ../bench/loads { Load }
+import ../reference/compare_pairing { Expected }
 import ./common/digs { full_size, high_minimum }
 
 fn main() {
-  dig = Dig.new(full_size, 1)
-  expected = compare_pairing.Expected.new(full_size, dig.joins)
-  strong = compare_pairing.Expected.new(full_size, dig.joins, high_minimum)
+  for load in Load.all {
+    if load is not :fine {
+      Expected.new(full_size, load.joins(full_size)).check(load.name)
+    }
+  }
 
-  // The limit can only be lowered, so the counts go down.
+  // The limit on threads can only be lowered, so this comes last, and the counts go down.
+  joins = Load.fine.joins(full_size)
+  expected = Expected.new(full_size, joins)
+  strong = Expected.new(full_size, joins, high_minimum)
   for threads in [cores.count(), 3, 2, 1] {
     cores.at_most(threads)
-    expected.check("a dig, on {cores.count()} threads")
+    expected.check("fine, on {cores.count()} threads")
     strong.check("  with a minimum")
   }
 }
