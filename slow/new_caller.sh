@@ -83,5 +83,22 @@ pub fn refused_join(edge_counts: [u8], candidates: [EdgeJoin], glued: [EdgeJoin]
 }
 STET
 
+# A caller's own claims draw on our long proofs, which its guards never do.
+cat > src/own_claims.stet <<'STET'
+import museum/sherds { EdgeJoin, Join, Score, SherdCount }
+
+pub fn strong_pairs(sherd_count: SherdCount, joins: [Join], minimum: Score) -> List<Join> {
+  claim if succeeds { every pair in result { pair.score >= minimum } }
+
+  sherds.pair_up(sherd_count, joins, minimum).pairs()
+}
+
+pub fn to_look_at(edge_counts: [u8], candidates: [EdgeJoin], minimum: Score) -> List<EdgeJoin> {
+  claim if succeeds { every join in result { join.score >= minimum } }
+
+  sherds.assemble(edge_counts, candidates, [], limit: 2, minimum: minimum).set_aside
+}
+STET
+
 # An empty cache stands for the caller's CI, or a colleague's machine.
 STET_CACHE="$scratch/cache" stet prove
