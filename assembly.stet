@@ -82,9 +82,6 @@ pub fn build(
   glued_edges = assembly_refusals.glued_edges(edges, glued)
   assembly_refusals.check_candidates(edges, candidates)
   chosen = choosing.choose(edges, candidates, glued_edges, proof_only(glued), minimum)
-
-  // A caller's shorter search needs this step.
-  proof a_choice_can_be_used(edges.counts, chosen, reaching(candidates, minimum), glued)
   assembly = put_together(edges, chosen, glued, limit)
   proof only_the_chosen_are_used(assembly, chosen, glued, limit, minimum)
   assembly

@@ -76,14 +76,10 @@ fn eligible_joins(
   claim ranking.are_sensible(edges.total, result)
 
   numbered = by_number(edges, candidates)
-  eligible = parallel.filter(
+  parallel.filter(
     numbered,
     join => join.score >= minimum and not is_in(used, join.a) and not is_in(used, join.b),
   )
-
-  // A caller's shorter search needs this step.
-  proof the_eligible_are_left(edges, candidates, glued, used, minimum, numbered, eligible)
-  eligible
 }
 
 // `parallel.filter` is proved for any list, so its test has to take any number.

@@ -35,7 +35,6 @@ pub spec fn are_too_many(counts: [u8]) -> Bool { counts.size >= 1 << 32 or count
 // Returns none if there are 2^32 or more sherds or edges.
 pub fn Edges.of(counts: [u8]) -> Edges? {
   claim (result is none) == are_too_many(counts)
-  claim if result is some(edges) { edges.counts.size == counts.size }
   claim if result is some(edges) { edges.counts == counts }
 
   if counts.size > nobody { return none }

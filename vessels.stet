@@ -98,7 +98,6 @@ pub fn Vessels.sherds_of(self, vessel: Int) -> [Sherd] {
 fn number_in_order(lowest: [Sherd]) -> (List<u32>, Size) {
   proved require are_lowest(lowest)
   claim result.0.size == lowest.size
-  claim result.0.all(number => number < result.1)
   claim are_numbers(result.0, result.1) and follow(result.0, lowest)
 
   var numbers = List<u32>(), count: Size = 0

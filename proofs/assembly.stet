@@ -9,18 +9,6 @@ spec fn can_be_used(edge_counts: [u8], chosen: [EdgeJoin], glued: [EdgeJoin]) ->
     and every join in chosen { is_free(join, glued) }
 }
 
-proof fn a_choice_can_be_used(
-  edge_counts: [u8],
-  chosen: [EdgeJoin],
-  candidates: [EdgeJoin],
-  glued: [EdgeJoin],
-) {
-  require assembly_refusals.can_be_glued(edge_counts, glued), are_sensible(edge_counts, candidates)
-  require choice_rule.is_choice(chosen, candidates, glued), choice_rule.is_best_first(chosen)
-
-  claim can_be_used(edge_counts, chosen, glued)
-}
-
 proof fn the_rules_do_no_harm(
   assembly: Assembly,
   chosen: [EdgeJoin],
