@@ -276,3 +276,16 @@ a minimum takes only the weak joins from an assembly of ten million.
 The gate doesn't run slow/new_caller.sh, which takes about ten minutes. It runs the examples above in
 a new project, and proves them with an empty cache, along with other calls under
 `must only panic explicitly`. Run it after changing a proof.
+
+### What a caller's proofs need
+
+The gate can pass while a caller's `stet prove` fails, for two reasons.
+
+- A caller's guards can use only claims that are quick to prove. So the count of sherds, and the
+  range of a bad join's position, each have a claim to themselves in every function that they pass
+  through, even where a stronger claim covers them. Don't merge these with their neighbours.
+- A caller proves our code again, with a shorter search and without proofs/found/. It also proves
+  `parallel.map` for any list, so a closure that needs checked joins goes to `parallel.filled_by`.
+
+So run `sh slow/new_caller.sh` after you change a claim or a proof. It runs and proves this page's
+examples and other calls in a new project, and takes up to ten minutes.

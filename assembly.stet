@@ -67,9 +67,11 @@ pub fn build(
     assembly_refusals.is_due(refusal, edge_counts, candidates, glued)
   }
 
+  // For a caller's guards: see "What a caller's proofs need" in README.md.
   claim if fails Refusal.bad_glued(at, _) { 0 <= at < glued.size }
   claim if fails Refusal.bad_candidate(at, _) { 0 <= at < candidates.size }
   claim if succeeds { result.sherd_count() == edge_counts.size }
+
   claim if succeeds { result.edge_counts() == edge_counts }
   claim if succeeds {
     result.is_made_of(chosen_from(reaching(candidates, minimum), glued), glued, limit)
@@ -94,7 +96,10 @@ fn put_together(
   limit: Limit,
 ) -> Assembly {
   proved require can_be_used(edges.counts, chosen, glued)
+
+  // For a caller's guards: see "What a caller's proofs need" in README.md.
   claim result.sherd_count() == (old edges).counts.size
+
   claim result.edge_counts() == (old edges).counts
   claim result.is_made_of(chosen, glued, limit)
   claim result.does_no_harm(glued, limit)

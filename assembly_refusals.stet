@@ -68,9 +68,11 @@ pub spec fn marks(used: SherdSet, edges: Edges, joins: [EdgeJoin]) -> Bool {
 pub fn glued_edges(edges: Edges, glued: [EdgeJoin]) -> SherdSet fails Refusal {
   claim succeeds == can_be_glued(edges.counts, glued)
   claim succeeds or fails Refusal.bad_glued(_, _)
-  claim if fails Refusal.bad_glued(at, _) { 0 <= at < glued.size }
   claim if fails Refusal.bad_glued(at, flaw) { is_first_bad_glued(edges.counts, glued, at, flaw) }
   claim if succeeds { marks(result, edges, glued) }
+
+  // For a caller's guards: see "What a caller's proofs need" in README.md.
+  claim if fails Refusal.bad_glued(at, _) { 0 <= at < glued.size }
 
   var used = SherdSet.new(edges.total)
   for at, join in glued {
@@ -90,10 +92,12 @@ pub fn glued_edges(edges: Edges, glued: [EdgeJoin]) -> SherdSet fails Refusal {
 pub fn check_candidates(edges: Edges, candidates: [EdgeJoin]) fails Refusal {
   claim succeeds == are_sensible(edges.counts, candidates)
   claim succeeds or fails Refusal.bad_candidate(_, _)
-  claim if fails Refusal.bad_candidate(at, _) { 0 <= at < candidates.size }
   claim if fails Refusal.bad_candidate(at, flaw) {
     is_first_bad_candidate(edges.counts, candidates, at, flaw)
   }
+
+  // For a caller's guards: see "What a caller's proofs need" in README.md.
+  claim if fails Refusal.bad_candidate(at, _) { 0 <= at < candidates.size }
 
   at = parallel.find_where(candidates, join => flaw_of(edges, join) is not none) else return
   fail :bad_candidate(at, flaw_of(edges, candidates[at]) else never)

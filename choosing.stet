@@ -85,7 +85,7 @@ fn eligible_joins(
 // `parallel.filter` is proved for any list, so its test has to take any number.
 inline fn is_in(used: SherdSet, edge: Edge) -> Bool { edge < used.room and used.has(edge) }
 
-// With `parallel.map`, a caller's proof wouldn't know that the joins have been checked.
+// It can't use `parallel.map`: see "What a caller's proofs need" in README.md.
 fn by_number(edges: Edges, joins: [EdgeJoin]) -> List<Join> {
   proved require are_sensible(edges.counts, joins)
   claim all_stand_for(edges, result, joins) and ranking.are_sensible(edges.total, result)

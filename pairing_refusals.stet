@@ -34,6 +34,8 @@ pub inline fn is_senseless(join: Join, sherd_count: u32) -> Bool {
 pub fn first_bad_join(sherd_count: SherdCount, joins: [Join]) -> BadJoin {
   proved require not are_sensible(sherd_count, joins)
   claim is_due(result, sherd_count, joins)
+
+  // For a caller's guards: see "What a caller's proofs need" in README.md.
   claim if result is :unknown_sherd(at) { 0 <= at < joins.size }
   claim if result is :joined_to_itself(at) { 0 <= at < joins.size }
 

@@ -46,8 +46,7 @@ pub fn pair_up(sherd_count: SherdCount, joins: [Join], minimum: Score = 0) -> Ma
   claim succeeds == every join in joins { is_sensible(sherd_count, join) }
   claim if fails BadJoin(bad) { pairing_refusals.is_due(bad, sherd_count, joins) }
 
-  // A caller's guards can use only claims that are quick to prove. So these three stand alone, as
-  // do the claims that they rest on.
+  // For a caller's guards: see "What a caller's proofs need" in README.md.
   claim if succeeds { result.sherd_count() == sherd_count }
   claim if fails BadJoin.unknown_sherd(at) { 0 <= at < joins.size }
   claim if fails BadJoin.joined_to_itself(at) { 0 <= at < joins.size }
@@ -107,7 +106,7 @@ pub fn assemble(
     assembly_refusals.is_due(refusal, edge_counts, candidates, glued)
   }
 
-  // As with `pair_up`, these stand alone so that a caller's guards can use them.
+  // For a caller's guards: see "What a caller's proofs need" in README.md.
   claim if succeeds { result.sherd_count() == edge_counts.size }
   claim if fails Refusal.bad_glued(at, _) { 0 <= at < glued.size }
   claim if fails Refusal.bad_candidate(at, _) { 0 <= at < candidates.size }

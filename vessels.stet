@@ -5,8 +5,8 @@ must only panic explicitly
 import ./ranking { Sherd, nobody }
 
 // `numbers` has each sherd's vessel. `bounds` has where each vessel starts in `sherds`, and then
-// where the last one ends. The `where` repeats part of a claim, so that a caller's guards can use
-// it.
+// where the last one ends. The `where` repeats part of a claim, for a caller's guards: see "What a
+// caller's proofs need" in README.md.
 pub type Vessels { pub readonly numbers: List<u32>, sherds: List<Sherd>, bounds: List<u32> }
   where numbers.all(number => number < bounds.size - 1)
   claim are_numbers(@numbers, @bounds.size - 1) and are_bounds(@bounds, @numbers)

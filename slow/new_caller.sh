@@ -1,8 +1,7 @@
 #!/bin/sh
 # Follows the README as a new caller would. Run it from the project's top after changing a proof.
 #
-# A caller proves this package's claims again, without our cache or proofs/found/, and with the
-# ordinary search. So the gate can pass with a proof that no caller finds.
+# The gate can pass with a proof that no caller finds: see "What a caller's proofs need" in README.md.
 set -eu
 
 package=$PWD
