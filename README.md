@@ -1,18 +1,18 @@
 # sherds
 
-Pairs pottery sherds by how well their broken edges agree. Give it scored candidate joins, and it
-runs the suitor algorithm on all cores. The pairs are exactly those that come from sorting all the
-joins and greedily taking the best one still available, whatever the number of threads. That may
-fall short of the best possible total. Ten million sherds take about a quarter of a second.
+This Stet package helps to put broken pottery back together. You give it candidate joins, each
+scored by how well two broken edges agree. It pairs each sherd with at most one neighbour, or it
+matches every edge and [assembles whole vessels](#assembling-vessels).
 
-It can also match each of a sherd's edges, and [assemble whole vessels](#assembling-vessels). That
-takes about three seconds. Both can skip the candidates below [a minimum score](#a-minimum-score).
+The pairs are exactly those that come from sorting all the joins and greedily taking the best one
+still available, which may fall short of the best possible total. The package finds them on all
+cores, and ten million sherds usually take less than half a second.
 
-## Using it
+## Pairing sherds
 
-Add it with `stet add PATH/TO/THIS/FOLDER museum/sherds`. It needs no grants. Adding it takes
-about five minutes, and so does your first `stet prove` on each machine, since Stet proves the
-package's claims again. Checks and builds take seconds.
+Add the package to your project with `stet add PATH/TO/THIS/FOLDER museum/sherds`. It needs no
+grants. Adding it takes a few minutes, and so does your first `stet prove` on each machine. Then put
+this in src/main.stet, and run it with `stet run`.
 
 ```stet
 import museum/sherds { Join }
@@ -32,23 +32,17 @@ fn main() {
 
 | Call | What it does |
 |-|-|
-| `pair_up(sherd_count, joins, minimum = 0)` | Pairs the sherds numbered `0..sherd_count`. It fails with a `BadJoin` if a join names an unknown sherd, or the same sherd twice. |
+| `pair_up(sherd_count, joins)` | Pairs the sherds numbered `0..sherd_count`. It fails with a `BadJoin` for the first join that names an unknown sherd, or the same sherd twice. |
 | `matching.partner(sherd)` | Returns the sherd's partner, or none. The sherd has to be in the collection. |
 | `matching.pairs()` | Returns the joins that were taken, in order, each with its lower sherd as `a`. |
 
-Sherd numbers and scores are `u32`s, and a higher score is better. Joins with equal scores are ranked
-by their lower sherd and then their higher one, lowest first. List each join once, in any order and
-either way round. If two sherds have several joins, the best counts. Set `STET_CORES` to choose the
-number of threads.
-
-Number the sherds without large gaps. Each number below `sherd_count` takes 8 bytes even if it has
-no join, so catalogue numbers that reach a billion need 8 GB.
-
-For sherds to try it on, `import museum/sherds/dig { Dig }`. `Dig.new(sherd_count, seed)` breaks some
-imaginary pots, wears their edges, and scores four `joins` for each sherd. Its `were_neighbours(a, b)`
-tells whether a pair is a true one.
+Sherd numbers and scores are `u32`s, and a higher score is better. Joins with equal scores are
+ranked by their lower sherd and then their higher one, lowest first. You can list the joins in any
+order and either way round. If two sherds have several joins, the best counts.
 
 ## Assembling vessels
+
+To build whole vessels, name the edges in each candidate, and list any joins that are already glued.
 
 ```stet
 import museum/sherds { EdgeJoin, End }
@@ -80,8 +74,8 @@ false joins chain nearly all the sherds together.
 1. The glued joins take their edges, whatever their scores. They're all kept, even beyond the limit.
 2. The candidates are ranked by higher score, then by their lower end, and then by their higher end,
    lowest first. Going down the ranking, each is chosen if its two edges are both free.
-3. Best first, a chosen join is kept if its sherds are already in one vessel, or if their two vessels
-   together don't exceed the limit. Otherwise it's set aside, and its edges stay out of use.
+3. Best first, a chosen join is kept if its sherds are already in one vessel, or if their two
+   vessels together don't exceed the limit. Otherwise it's set aside, and its edges stay out of use.
 
 | Of the assembly | What it gives |
 |-|-|
@@ -97,12 +91,9 @@ else `:bad_glued(position, flaw)` for the first bad glued join, or else
 `:bad_candidate(position, flaw)`. The flaw is the first that applies of `:unknown_sherd`,
 `:joined_to_itself`, `:unknown_edge` and, for a glued join, `:already_glued`.
 
-Each edge takes 8 bytes while the joins are chosen, even if it has no candidate.
+## Skipping weak candidates
 
-A `Dig` has `edge_counts()`, which are all 4, and the same candidates by edge as `edge_joins()`. Its
-`were_joined(a, b)` tells whether two ends were the two sides of one break.
-
-## A minimum score
+You can give `pair_up` a minimum score.
 
 ```stet
 import museum/sherds { Join }
@@ -114,18 +105,21 @@ fn main() {
 }
 ```
 
-`assemble` takes a `minimum` too, after its limit. It can be any score, and is 0 if it's left out.
-Candidates that score less are skipped, so they're never paired, kept or set aside. The others fare
-just as they do with no minimum. Each listing of a join stands on its own score, and the minimum
-doesn't apply to glued joins.
+`assemble` takes a `minimum` too, after its limit. Candidates that score less are never paired, kept
+or set aside, and the others fare just as they do with no minimum. If you leave it out, any
+candidate can be taken, even with a score of 0. Each listing of a join stands on its own score, and
+the minimum doesn't apply to glued joins.
 
-A join that makes no sense is refused even if it scores below the minimum. Its position is counted in
-the whole list.
+A join that makes no sense is refused even if it scores below the minimum. Its position is counted
+in the whole list.
 
-## The demo
+## Trying it on a simulated dig
+
+The demo breaks imaginary pots of 48 sherds each, wears their edges, scores four candidates for each
+sherd, and pairs them. Run it from this folder.
 
     $ stet build demo/main.stet -o tmp/demo && tmp/demo --sherds 10000000 --seed 1
-    digging took 666 ms, and matching 236 ms
+    digging took 1024 ms, and matching 333 ms
     sherds              10,000,000
     candidate joins     40,000,000
     pairs                4,654,098
@@ -135,87 +129,50 @@ the whole list.
     sherd 1 joins sherd 5299817, with 99.75% agreement
     sherd 3 joins sherd 8932668, with 98.35% agreement
 
-Given a limit, it assembles vessels instead. The dig's pots had 48 sherds each.
+With `--limit 48` it assembles vessels instead. With `--minimum 95` it skips the candidates that
+have less than 95% of a perfect score, but still counts them among the candidate joins. That option
+takes a whole number from 0 to 100.
 
-    $ tmp/demo --sherds 10000000 --seed 1 --limit 48
-    digging took 730 ms, and assembling 2991 ms
-    sherds              10,000,000
-    candidate joins     40,000,000
-    vessels                427,069
-    kept joins          15,204,445
-      real ones         14,699,303
-    joins set aside      3,121,875
+For the same sherds in your own code, write `import museum/sherds/dig { Dig }` and call
+`Dig.new(sherd_count, seed)`. A dig has `joins` to pair, and the same candidates as `edge_joins()` to
+assemble. Its `edge_counts()` are all 4. Its `were_neighbours(a, b)` tells whether two sherds really
+met, and `were_joined(a, b)` whether two ends did.
 
-With or without a limit, `--minimum PERCENT` skips the candidates that have less than that percentage
-of a perfect score. It's a whole number from 0 to 100. "candidate joins" still counts all of them.
-Adding `--minimum 95` to the run above leaves 388,935 joins set aside.
+## Time and memory
 
-## Speed
+These figures are for ten million sherds with 40 million candidates, on four cores. A busy machine
+can take several times as long. Set `STET_CORES` to choose the number of threads.
 
-bench/ times a caller that pairs ten million sherds with 40 million joins, and reads back the pairs.
+| Job | Time | Peak memory, with the input |
+|-|-|-|
+| Pairing a simulated dig | 0.2 to 0.4 s | 0.7 GB |
+| Pairing the worst list that we know, whose scores rise along one long chain | 6 to 9 s | 2.7 GB |
+| Assembling a simulated dig | 3 to 6 s | 2.6 GB |
 
-    $ stet build bench/main.stet -o tmp/bench && tmp/bench
-
-| Load | On four cores |
-|-|-|
-| `fine`: a simulated dig | 230 ms |
-| `percent`: the same, with scores in whole percentages | 235 ms |
-| `local`: numbered by find spot, with repeated joins and a few very plain sherds | 150 ms |
-
-Those vary by a third with the machine's load. On a busy shared machine they've taken two to four
-times as long. The peak is 0.7 GB, of which the caller's own joins are 0.48 GB. The answer keeps 8
-bytes for each sherd.
-
-Other layouts cost more, and `rising_band` peaks at 1.2 GB. One chain of rising scores through all
-ten million can't be shared among threads, and takes 2 to 3 seconds. With four joins to a sherd
-(`shuffled_band`) it takes about twice as long, and three times if the list is made to mislead the
-sample that chooses the tiers. That's the slowest that we know, and it peaks at 2.7 GB.
-
-Assembling the dig takes 3 to 4 seconds on four cores, and 10 on one. The demo peaks at 2.6 GB,
-of which the dig and its candidates are 1.3 GB.
-
-A minimum makes no copy of the list. At 95%, the dig is paired or assembled in about three quarters of
-the time.
-
-## How it works
-
-The joins are let in a tier at a time, from the best down (tiers.stet), and the suitor algorithm
-runs to its end on each. A tier's pairs are final, so a later join that touches one is skipped, as
-three in four are on a dig. The tiers stop at the minimum score.
-
-The sherds are divided into as many as 256 shares (shares.stet), which trade proposals in batches.
-In a tier's first round (opening.stet) every sherd proposes to its first choice, and two that choose
-each other are paired for good. That settles most pairs. The sherds that are left get their
-candidates in flat arrays, best first (candidates.stet). In each later round (court.stet) every
-share sends the others a batch of proposals, and then gets back a batch of its suitors that were
-refused or displaced. A thread only writes to the share that it's working on, so there are no locks.
-When few suitors are still free, one thread finishes them off.
-
-To assemble vessels, all the edges get one run of numbers (edges.stet), and the same matcher pairs
-those (choosing.stet). One thread then takes the chosen joins, best first, through a union-find
-(forest.stet).
+Number your sherds without large gaps. Pairing takes 8 bytes for each number below `sherd_count`,
+and assembling takes 8 for each edge, even if it has no candidate. So catalogue numbers that reach a
+billion need 8 GB.
 
 ## What's proved
 
-These hold for any collection and any minimum. None relies on checking the answer at run time.
+The proofs hold for any collection and any minimum. None relies on checking the answer at run time.
 
-Pairing:
-- `pair_up` refuses a list just when it has a bad join. It points out the first one, and what's wrong
-  with it.
+These are proved of pairing:
+- `pair_up` refuses a list just when it has a bad join. It points out the first one, and what's
+  wrong with it.
 - The pairs are the ones that come from sorting the joins that reach the minimum, and taking each
-  whose sherds are both still free (greedy_rule.stet). All joins have one ranking, with no ties
-  between different joins.
+  whose sherds are both still free. All joins have one ranking, with no ties between different
+  joins.
 - Every sherd has an answer from `partner`: none, or another sherd that names it in return. No two
   sherds have the same partner.
 - `pairs()` lists just the pairs that `partner` gives, once each and in order.
 - `pair_up` and `pairs()` always end, and never panic.
 
-Assembling:
+These are proved of assembling:
 - `assemble` refuses just what [Assembling vessels](#assembling-vessels) says, with the right list,
   position and flaw.
 - The kept joins, the joins set aside and the vessels are just what that section's three steps give
-  for the candidates that reach the minimum. They come in the orders that it describes
-  (choice_rule.stet and assembly_rule.stet).
+  for the candidates that reach the minimum. They come in the orders that it describes.
 - It makes no difference if you reorder the candidates, turn one round, or repeat one with the same
   score.
 - No edge is in two joins, kept or set aside. `attached_to` gives just what the kept joins attach.
@@ -225,21 +182,19 @@ Assembling:
   sherds.
 - `assemble` always ends, and never panics.
 
-The minimum:
+These are proved of a minimum score:
 - No candidate below it is paired, kept or set aside.
-- A candidate that reaches it is paired, kept or set aside just as it is with no minimum
-  (proved.stet).
+- A candidate that reaches it is paired, kept or set aside just as it is with no minimum.
 
-The simulated dig:
-- Two edges get a perfect score just when they're identical.
+In the simulated dig, two edges get a perfect score just when they're identical.
 
 The proofs assume that the call doesn't run out of memory or get stopped. They also assume that a
-parallel loop gives the result of a plain one, as Stet promises. That's what makes the answer the same
-on any number of threads.
+parallel loop gives the result of a plain one, as Stet promises. That's what makes the answer the
+same on any number of threads.
 
 Looking up a sherd, edge or vessel that doesn't exist, as with `partner` or `vessel_of`, does panic.
 
-If you prove your own code:
+If you prove your own code, there are four things to know:
 - To use these rules, put a claim about the result on your function that calls `pair_up` or
   `assemble`.
 - Your own `claim never panics` on that function wasn't proved when we last tried it, and
@@ -249,41 +204,52 @@ If you prove your own code:
 - `stet add` reports a few unproved guards and loops. None of those can make `pair_up` or `assemble`
   panic or hang.
 
-**Only tested:**
-- that the pairs would be the same if proposals were delayed or reordered across rounds. The matcher
-  delivers each one in the round in which it's made, and the proofs cover just that.
-- that the matcher and `assemble` finish in good time
-- that the order and direction of the glued joins make no difference to an assembly
-- the rest of the simulated dig, and the demo
+## What's only tested
 
-The matcher is also compared with a plain greedy method (reference/greedy.stet) on every four-sherd
-graph with three scores, on random graphs with shares and tiers of many sizes, and with the batches
-of each tier's rounds delayed, split and reordered. The scripts in test/ use real threads. They
-compare 150 larger random graphs, and ten million sherds on one, two, three and all threads, in the
-benchmark's three loads, and in eight layouts that are meant to be slow. One gives bad joins to the
-built vector code. One fails if a layout takes over 1.7 times its usual time, measured against a
-sort on the same cores. That's strictest when it's run alone, since the other scripts slow the sort
-too. A busy machine can also miss a limit, so a slow layout is tried again for 150 s.
+- `pair_up` and `assemble` finish in good time.
+- On real threads, the answers match those of a plain, slow method. That's tried on random
+  collections and on ten million sherds, and some are repeated on one, two and three threads.
+- The pairs stay the same if the threads' proposals to each other are delayed or reordered across
+  rounds. The package delivers each in the round in which it's made, and the proofs cover just that.
+- The order and direction of the glued joins make no difference to an assembly.
+- The demo, and the rest of the simulated dig, work as described.
 
-`assemble` is compared with a plain method of its own (reference/plain_assembly.stet) on random
-collections. test/whole_vessels.stet does that for a partly glued dig and a long chain of ten million
-sherds each, and for a million with many ties on one, two, three and all threads.
+## For maintainers
 
-Both plain methods also take a minimum. They're compared with it on random collections, on the pairs
-of a dig of ten million, and on the vessels of the million with ties. test/weak_joins.stet checks that
-a minimum takes only the weak joins from an assembly of ten million.
+Pairing runs the suitor algorithm. Each sherd proposes to the best partner whose offer it can beat,
+and the suitor that it displaces proposes again. The joins are let in by *tiers*, from the best down
+to the minimum, and a tier's pairs are final. The sherds are divided into *shares*, which trade
+proposals in batches. Only one thread works on a share at a time, so there are no locks. Assembling
+has the same matcher pair the edges, and then merges vessels on one thread.
 
-The gate doesn't run slow/new_caller.sh, which takes about ten minutes. It runs the examples above in
-a new project, and proves them with an empty cache, along with other calls under
-`must only panic explicitly`. Run it after changing a proof.
+| Files (.stet) | What they hold |
+|-|-|
+| sherds, dig | All that a caller can use |
+| ranking, ends | Joins between sherds, and joins between ends |
+| pairing_refusals, assembly_refusals | How each job refuses a bad join |
+| matching, suitor | The pairs, and the loop over the tiers that finds them |
+| tiers, planning, sieve | What a tier is, where the tiers divide, and the vector code that picks their joins |
+| shares, mailing, dealing | The shares, their outboxes, and how a tier's joins reach them |
+| opening, court, proposals | A tier's first round, its later rounds, and one share's part in those |
+| candidates, rows, sherd_set | The flat arrays that the rounds work on |
+| assembly, edges, choosing, forest, vessels | Assembling, and then its steps in order |
+| greedy_rule, choice_rule, assembly_rule, proved | The rules that the answers are proved to follow |
+| offer_terms, courtship, proofs/ | Terms and lemmas for the proofs |
+| reference/ | The plain methods, which must share no logic with the package, and the code that compares with them |
+| test/ | Scripts that use real threads, with what they share in test/common/ |
+| bench/, demo/ | The benchmark, with its usual loads and its slow shapes, and the demo |
+
+While you work, run `stet test`. The gate is `stet prove --thorough` and then
+`stet test --thorough --scripts`. To time a change, run
+`stet build bench/main.stet -o tmp/bench && tmp/bench`.
 
 ### What a caller's proofs need
 
 The gate can pass while a caller's `stet prove` fails, for two reasons.
 
 - A caller's guards can use only claims that are quick to prove. So the count of sherds, and the
-  range of a bad join's position, each have a claim to themselves in every function that they pass
-  through, even where a stronger claim covers them. Don't merge these with their neighbours.
+  range of a bad join's position, have short claims of their own on their way up to sherds.stet,
+  even where a stronger claim covers them. Don't merge these with their neighbours.
 - A caller proves our code again, with a shorter search and without proofs/found/. It also proves
   `parallel.map` for any list, so a closure that needs checked joins goes to `parallel.filled_by`.
 

@@ -1,7 +1,8 @@
 #!/bin/sh
 # Follows the README as a new caller would. Run it from the project's top after changing a proof.
 #
-# The gate can pass with a proof that no caller finds: see "What a caller's proofs need" in README.md.
+# The gate can pass with a proof that no caller finds. "What a caller's proofs need", in
+# README.md, says why.
 set -eu
 
 package=$PWD
