@@ -250,8 +250,9 @@ The gate can pass while a caller's `stet prove` fails, for two reasons.
 - A caller's guards can use only claims that are quick to prove. So the count of sherds, and the
   range of a bad join's position, have short claims of their own on their way up to sherds.stet,
   even where a stronger claim covers them. Don't merge these with their neighbours.
-- A caller proves our code again, with a shorter search and without proofs/found/. It also proves
-  `parallel.map` for any list, so a closure that needs checked joins goes to `parallel.filled_by`.
+- A caller proves our code again, with a shorter search and without proofs/found/. So keep a step
+  that saves a long search, even if the gate passes without it. A caller also proves `parallel.map`
+  for any list, so a closure that needs checked joins has to use `parallel.filled_by`.
 
-So run `sh slow/new_caller.sh` after you change a claim or a proof. It runs and proves this page's
+Run `sh slow/new_caller.sh` after you change a claim or a proof. It runs and proves this page's
 examples and other calls in a new project, and takes up to ten minutes.

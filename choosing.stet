@@ -76,10 +76,14 @@ fn eligible_joins(
   claim ranking.are_sensible(edges.total, result)
 
   numbered = by_number(edges, candidates)
-  parallel.filter(
+  eligible = parallel.filter(
     numbered,
     join => join.score >= minimum and not is_in(used, join.a) and not is_in(used, join.b),
   )
+
+  // This saves a long search: see "What a caller's proofs need" in README.md.
+  proof the_eligible_are_left(edges, candidates, glued, used, minimum, numbered, eligible)
+  eligible
 }
 
 // `parallel.filter` is proved for any list, so its test has to take any number.

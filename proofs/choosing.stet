@@ -32,6 +32,31 @@ spec fn are_the_eligible(
     }
 }
 
+proof fn the_eligible_are_left(
+  edges: Edges,
+  candidates: [EdgeJoin],
+  glued: [EdgeJoin],
+  used: SherdSet,
+  minimum: Score,
+  all: [Join],
+  eligible: [Join],
+) {
+  require all_stand_for(edges, all, candidates), marks(used, edges, glued)
+  require every join: Join {
+    eligible.has(join)
+      == (all.has(join)
+        and join.score >= minimum
+        and not used.contains(join.a)
+        and not used.contains(join.b))
+  }
+
+  claim are_the_eligible(edges, reaching(candidates, minimum), glued, eligible)
+
+  prove every i, join in candidates {
+    eligible.has(all[i]) == (join.score >= minimum and is_free(join, glued))
+  }
+}
+
 proof fn the_pairs_make_a_choice(
   edges: Edges,
   candidates: [EdgeJoin],
